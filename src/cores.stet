@@ -52,3 +52,16 @@ pub fn Core.add(edit self, row: Row) {
   @rows[@rows.size - 1] = Row { ..previous, bottom: joint }
   @rows.push(Row { ..row, top: joint })
 }
+
+// Among the first `count` rows, each one ends before any later one begins.
+pub proof fn rows_descend(core: Core, count: Int) {
+  require 0 <= count <= core.rows.size
+  claim every lower in 0..count {
+    every upper in 0..lower {
+      core.rows[upper].bottom.above <= core.rows[lower].top.above
+        and core.rows[upper].bottom.below <= core.rows[lower].top.below
+    }
+  }
+
+  if count > 0 { rows_descend(core, count - 1) }
+}
