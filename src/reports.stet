@@ -1,0 +1,54 @@
+// Lays out what the command prints.
+import unicode
+import ./cores { Material }
+import ./depths { Depth, Length, meters }
+import ./intervals
+import ./logs { StripLog }
+import ./specimens
+
+const span_headings: List<Text> = ["Top (m)", "Bottom (m)", "Length (mm)"]
+
+fn span(top: Depth, bottom: Depth) -> List<Text> { [meters(top), meters(bottom), "{bottom - top}"] }
+
+fn material_name(material: Material) -> Text {
+  match material {
+    :rock(name) => name
+    :missing => "(missing core)"
+    :not_logged => "(not logged)"
+  }
+}
+
+pub fn listing(log: StripLog) -> Text { "{interval_section(log)}\n{fracture_section(log)}" }
+
+fn interval_section(log: StripLog) -> Text {
+  var rows: List<List<Text>> = [span_headings + ["Material"]]
+  for interval in log.intervals {
+    rows.push(span(interval.top, interval.bottom) + [material_name(interval.material)])
+  }
+
+  "Layers and gaps\n{unicode.format_table(rows, [:right, :right, :right])}"
+}
+
+fn fracture_section(log: StripLog) -> Text {
+  zones = intervals.fracture_zones(log.core)
+  if zones.is_empty() { return "No fractures\n" }
+  var rows: List<List<Text>> = [span_headings]
+  for zone in zones { rows.push(span(zone.top, zone.bottom)) }
+  "Fractures\n{unicode.format_table(rows, [:right, :right, :right])}"
+}
+
+pub fn cutting_plan(log: StripLog, length: Length, kerf: Depth) -> Text {
+  proposed = specimens.propose(log.core, length, kerf)
+  if proposed.is_empty() {
+    return "No unbroken rock is long enough for a specimen of {length} mm\n"
+  }
+
+  var rows: List<List<Text>> = [["No.", "Top (m)", "Bottom (m)", "Rock"]]
+  for index, specimen in proposed {
+    rows.push(["{index + 1}", meters(specimen.top), meters(specimen.bottom), specimen.rock])
+  }
+
+  count = proposed.size.with_noun("specimen", "specimens")
+  allowance = if kerf > 0 { ", allowing {kerf} mm for each saw cut" } else { "" }
+  "{count} of {length} mm{allowance}\n{unicode.format_table(rows, [:right, :right, :right])}"
+}
