@@ -11,7 +11,7 @@ pub data StripLog { core: Core, intervals: List<Interval> }
 pub fn read(text: Str) -> StripLog {
   document = pages.parse(text)
   var core = Core.new()
-  for page in document.pages { add_page(edit core, page) }
+  for page in document.pages { add_page(edit core, page, document.key) }
   if core.rows.is_empty() {
     fail problems.at(1, "the log shows no rock and no missing core")
   }
@@ -19,14 +19,14 @@ pub fn read(text: Str) -> StripLog {
   StripLog { intervals: intervals.layers_and_gaps(core), core }
 }
 
-fn add_page(edit core: Core, page: Page) {
+fn add_page(edit core: Core, page: Page, key: Map<Text, Text>) {
   // A page that only finishes a description needs no scale.
   if not page.rows.any(row => row.is_drawn()) { return }
 
   ruler = scales.fit(page.heading_line, page.scale, labels_of(page))
   for index, printed in page.rows {
     if not printed.is_drawn() { continue }
-    row = place(printed, index, ruler)
+    row = place(printed, index, ruler, key)
     core.add(row) catch overlap {
       fail problems.at(
         printed.line,
@@ -45,11 +45,13 @@ fn labels_of(page: Page) -> List<Label> {
   labels
 }
 
-fn place(printed: PrintedRow, index: Size, ruler: Ruler) -> Row {
+fn place(printed: PrintedRow, index: Size, ruler: Ruler, key: Map<Text, Text>) -> Row {
   top = ruler.top_of(index) else fail scales.out_of_range(printed.line)
   bottom = ruler.top_of(index + 1) else fail scales.out_of_range(printed.line)
 
+  rock = key.get(printed.pattern) else printed.pattern
+
   // A pattern beside a missing mark is only the logger's guess at what was lost.
-  material: Material = if printed.is_missing { :missing } else { :rock(printed.pattern) }
+  material: Material = if printed.is_missing { :missing } else { :rock(rock) }
   Row { top, bottom, material, is_fractured: printed.is_fractured }
 }

@@ -79,3 +79,16 @@ test "rock above the top of the hole is refused" {
 test "a log with no core is refused" {
   expect read_lines([each("", "A title", "#")]) fails Problem { line: 1, .. }
 }
+
+test "the key names rocks throughout the log, and joins patterns that share a name" {
+  log = read_lines([
+    "Key: Limestone = _|__",
+    "#",
+    "0    |_|__|         |       |",
+    "1    |__|_|         |       |",
+    "     |SST |         |       |",
+    "Key: Limestone = __|_",
+  ])
+
+  expect spans(log) == [(0, 2000, :rock("Limestone")), (2000, 3000, :rock("SST"))]
+}

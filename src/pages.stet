@@ -4,7 +4,11 @@ import ./depths { Depth }
 import ./problems
 import ./scales { Scale }
 
-pub data Document { pages: List<Page> = [] }
+pub data Document {
+  pages: List<Page> = [],
+  key: Map<Text, Text> = Map(),  // The name of the rock that each pattern stands for.
+}
+
 pub data Page { heading_line: Int, scale: Scale?, rows: List<PrintedRow> = [] }
 
 pub data PrintedRow {
@@ -46,6 +50,8 @@ pub fn parse(text: Str) -> Document {
 fn Parser.read(edit self, line: Int, text: Str) {
   if setting(text, "scale") is some(value) {
     @read_scale(line, value)
+  } else if setting(text, "key") is some(value) {
+    @read_key(line, value)
   } else if is_heading(text) {
     @document.pages.push(Page { heading_line: line, scale: @next_scale.take().map(next => next.1) })
     @bars = bar_columns(text)
@@ -72,6 +78,21 @@ fn Parser.read_scale(edit self, line: Int, value: Str) {
   )
 
   @next_scale = (line, scale)
+  @bars = none
+}
+
+fn Parser.read_key(edit self, line: Int, value: Str) {
+  (before, after) = value.cut('=')
+  name = unicode.trim(before)
+  pattern = unicode.trim(after else "")
+  if name.is_empty() or pattern.is_empty() {
+    fail problems.at(line, "expected a rock and its pattern, such as \"Sandstone = ....\"")
+  }
+
+  if @document.key.get_or_insert(pattern, name) != name {
+    fail problems.at(line, "the key already gives this pattern to another rock")
+  }
+
   @bars = none
 }
 

@@ -39,7 +39,7 @@ test "titles and ruled lines aren't rows" {
 }
 
 test "a page can't be resumed without a heading" {
-  end = each("", "-----", "\u{c}", "Scale: 1 m per row")
+  end = each("", "-----", "\u{c}", "Scale: 1 m per row", "Key: Coal = ##")
   expect row_counts([heading, rock_row, end, rock_row]) fails Problem { line: 4, .. }
   expect row_counts([heading, rock_row, "\u{c}{rock_row}"]) fails Problem { line: 3, .. }
 }
@@ -67,4 +67,13 @@ test "a scale that's unreadable, repeated or unused is refused" {
   expect row_counts(["Scale: 1:50", heading]) fails Problem { line: 1, .. }
   expect row_counts([scale, scale, heading]) fails Problem { line: 2, .. }
   expect row_counts([heading, rock_row, scale]) fails Problem { line: 3, .. }
+}
+
+test "a key's pattern may hold any mark, and may be repeated on each page" {
+  expect parse("Key: Shale = ==|=\nKey: Shale = ==|=").key.get("==|=") == "Shale"
+}
+
+test "a key that's incomplete or contradicts itself is refused" {
+  second = each("Key: Shale", "Key: Shale =", "Key: = --", "Key: Shale = ##")
+  expect parse("Key: Coal = ##\n{second}") fails Problem { line: 2, .. }
 }
