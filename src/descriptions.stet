@@ -1,0 +1,69 @@
+// Gathers the lines of the description strip into whole descriptions.
+import unicode
+import ./depths { Depth }
+import ./problems
+
+// One row of the description strip.
+pub data Cell {
+  line: Int,
+  text: Text,
+  depth: Depth?,                        // It's none above or below all that a page draws.
+  follows_skipped_depth: Bool = false,  // The page before this row may have been lost.
+}
+
+pub type Position =
+  | stated(Depth)   // It gives its own depth.
+  | free(Depth)     // There was room above it, so it starts where its writer wanted it.
+  | crowded(Depth)  // The description above may have pushed it down to here.
+  | adrift(Depth)   // Nothing shows what it belongs to, and this is the nearest depth.
+
+pub data Description { line: Int, text: Text, position: Position }
+
+// A description begins at a star or after an empty row, and takes in the lines that follow, even on
+// the next page. `log_top` stands in for the depth of any text above the first drawn row.
+pub fn gather(cells: [Cell], log_top: Depth) -> List<Description> {
+  var descriptions = List<Description>(), depth = log_top, empty_rows = 0
+  for cell in cells {
+    depth = cell.depth else depth
+    if cell.text.is_empty() {
+      empty_rows += 1
+      continue
+    }
+
+    is_starred = cell.text.starts_with("*")
+    may_be_a_fragment = cell.follows_skipped_depth and not is_starred
+    carries_on = empty_rows == 0 and not is_starred and not may_be_a_fragment
+    if carries_on and edit descriptions.last() is some(last) {
+      if not last.text.is_empty() { last.text.add(" ") }
+      last.text.add(cell.text)
+    } else {
+      // Some writers leave an empty row between descriptions, so one doesn't show that there's
+      // room.
+      position: Position = if may_be_a_fragment {
+        :adrift(depth)
+      } else if empty_rows <= 1 and not descriptions.is_empty() {
+        :crowded(depth)
+      } else if cell.depth is none {
+        :adrift(depth)
+      } else {
+        :free(depth)
+      }
+
+      descriptions.push(begin(cell, position))
+    }
+
+    empty_rows = 0
+  }
+
+  descriptions
+}
+
+// A depth at the start of the text, as in "* @12.3 Shale", overrides its position on the page.
+fn begin(cell: Cell, position: Position) -> Description {
+  text = unicode.trim(cell.text.trim_prefix("*"))
+  tagged = text.strip_prefix("@") else return Description { line: cell.line, text, position }
+  (number, rest) = tagged.cut(' ')
+  depth = depths.parse_meters(number)
+    else fail problems.at(cell.line, "expected a depth in meters after the @, such as @12.35")
+  Description { line: cell.line, text: unicode.trim(rest else ""), position: :stated(depth) }
+}
