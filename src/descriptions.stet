@@ -12,12 +12,13 @@ pub data Cell {
 }
 
 pub type Position =
-  | stated(Depth)   // It gives its own depth.
-  | free(Depth)     // There was room above it, so it starts where its writer wanted it.
-  | crowded(Depth)  // The description above may have pushed it down to here.
-  | adrift(Depth)   // Nothing shows what it belongs to, and this is the nearest depth.
+  | stated(Depth)  // It gives the depth that it's about.
+  | free           // There was room above it, so it starts where its writer wanted it.
+  | crowded        // The description above may have pushed it down.
+  | adrift         // Nothing shows what it belongs to.
 
-pub data Description { line: Int, text: Text, position: Position }
+// `depth` is that of the drawn row that it starts beside, or else of the last one above it.
+pub data Description { line: Int, depth: Depth, text: Text, position: Position }
 
 // A description begins at a star or after an empty row, and takes in the lines that follow, even on
 // the next page. `log_top` stands in for the depth of any text above the first drawn row.
@@ -40,16 +41,16 @@ pub fn gather(cells: [Cell], log_top: Depth) -> List<Description> {
       // Some writers leave an empty row between descriptions, so one doesn't show that there's
       // room.
       position: Position = if may_be_a_fragment {
-        :adrift(depth)
+        :adrift
       } else if empty_rows <= 1 and not descriptions.is_empty() {
-        :crowded(depth)
+        :crowded
       } else if cell.depth is none {
-        :adrift(depth)
+        :adrift
       } else {
-        :free(depth)
+        :free
       }
 
-      descriptions.push(begin(cell, position))
+      descriptions.push(begin(cell, depth, position))
     }
 
     empty_rows = 0
@@ -59,11 +60,11 @@ pub fn gather(cells: [Cell], log_top: Depth) -> List<Description> {
 }
 
 // A depth at the start of the text, as in "* @12.3 Shale", overrides its position on the page.
-fn begin(cell: Cell, position: Position) -> Description {
+fn begin(cell: Cell, depth: Depth, position: Position) -> Description {
   text = unicode.trim(cell.text.trim_prefix("*"))
-  tagged = text.strip_prefix("@") else return Description { line: cell.line, text, position }
-  (number, rest) = tagged.cut(' ')
-  depth = depths.parse_meters(number)
+  plain = Description { line: cell.line, depth, text, position }
+  (number, rest) = (text.strip_prefix("@") else return plain).cut(' ')
+  stated = depths.parse_meters(number)
     else fail problems.at(cell.line, "expected a depth in meters after the @, such as @12.35")
-  Description { line: cell.line, text: unicode.trim(rest else ""), position: :stated(depth) }
+  Description { ..plain, text: unicode.trim(rest else ""), position: :stated(stated) }
 }

@@ -5,22 +5,22 @@ fn cells(texts: [Str]) -> List<Cell> {
   List.filled_by(texts.size, i => Cell { line: i + 1, text: texts[i], depth: i * 100 })
 }
 
-fn summary(strip: [Cell]) -> List<(Text, Position)> {
-  gather(strip, 0).map(description => (description.text, description.position))
+fn summary(strip: [Cell]) -> List<(Text, Depth, Position)> {
+  gather(strip, 0).map(description => (description.text, description.depth, description.position))
 }
 
 test "a description runs on until a star or an empty row" {
   expect summary(cells(["* Shale,", "gray", "*", "Coal", "", "Clay", "", "", "Sand"])) == [
-    ("Shale, gray", :free(0)),
-    ("Coal", :crowded(200)),
-    ("Clay", :crowded(500)),
-    ("Sand", :free(800)),
+    ("Shale, gray", 0, :free),
+    ("Coal", 200, :crowded),
+    ("Clay", 500, :crowded),
+    ("Sand", 800, :free),
   ]
 }
 
 test "a description can state its depth" {
   expect summary(cells(["* @1.25 Shale, dipping", "@ 45 degrees"]))
-    == [("Shale, dipping @ 45 degrees", :stated(1250))]
+    == [("Shale, dipping @ 45 degrees", 0, :stated(1250))]
   expect summary(cells(["", "* @deep Shale"])) fails Problem { line: 2, .. }
 }
 
@@ -28,11 +28,11 @@ test "text below the drawn rows is adrift, unless it spilled there" {
   var strip = cells(["* Shale,", "gray", "* Coal", "", "", "End of hole"])
   for edit cell in strip[1..] { cell.depth = none }
   expect summary(strip)
-    == [("Shale, gray", :free(0)), ("Coal", :crowded(0)), ("End of hole", :adrift(0))]
+    == [("Shale, gray", 0, :free), ("Coal", 0, :crowded), ("End of hole", 0, :adrift)]
 }
 
 test "the end of a description from a lost page isn't joined to another" {
   var strip = cells(["* Shale,", "and coarse"])
   strip[1].follows_skipped_depth = true
-  expect summary(strip) == [("Shale,", :free(0)), ("and coarse", :adrift(100))]
+  expect summary(strip) == [("Shale,", 0, :free), ("and coarse", 100, :adrift)]
 }

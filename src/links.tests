@@ -1,0 +1,51 @@
+import ./descriptions { Position }
+import ./problems { Problem }
+import ./sketches { sketch }
+
+// Gives the index of each description's interval, with a ? if it's in doubt.
+fn linked(letters: Str, starts: [(Depth, Position)]) -> Text {
+  written = starts.map(((depth, position)) => Description { line: 7, depth, text: "", position })
+  link(written, intervals.layers_and_gaps(sketch(letters)))
+    .map(found => if found.is_doubtful { "{found.interval}?" } else { "{found.interval}" })
+    .join(" ")
+}
+
+test "a description with room belongs to what's beside it" {
+  expect linked("aabxcc", [(100, :free), (300, :free), (400, :free), (500, :free)]) == "0 2 3 3"
+}
+
+test "crowded descriptions go to the layers that were passed over, in order" {
+  expect linked("abcdddd", [(0, :free), (300, :crowded), (400, :crowded), (600, :crowded)])
+    == "0 1 2 3"
+}
+
+test "gaps, and a rock that resumes below one, aren't waiting for a description" {
+  expect linked("axabbb", [(0, :free), (400, :crowded)]) == "0 3"
+}
+
+test "a stated depth wins, and a boundary belongs to the layer below it" {
+  expect linked("abc", [(0, :stated(200)), (100, :stated(99)), (200, :stated(100))]) == "2 0 1"
+}
+
+test "a depth stated further down doesn't make the layers above it lose their turn" {
+  expect linked("abccd", [(0, :free), (100, :stated(400)), (200, :crowded), (300, :crowded)])
+    == "0 3 1 2"
+}
+
+test "a stated depth outside the log is refused" {
+  expect linked(" ab", [(100, :stated(each(99, 300)))]) fails Problem { line: 7, .. }
+}
+
+test "too few crowded descriptions are all in doubt" {
+  expect linked("abcddd", [(0, :free), (300, :crowded), (400, :crowded)]) == "0 1? 2?"
+}
+
+test "one too many puts the one that may be about a gap in doubt" {
+  expect linked("axbbb", [(0, :free), (200, :crowded), (300, :crowded)]) == "0 2? 2"
+}
+
+test "a description that's taken from beside a gap is in doubt" {
+  expect linked("abxx", [(0, :free), (200, :crowded)]) == "0 1?"
+}
+
+test "a description that's adrift is in doubt" { expect linked("ab", [(100, :adrift)]) == "1?" }
