@@ -1,39 +1,84 @@
 // Reads a whole log, by placing each page's rows at their depths.
 import ./cores { Core, Material, Row }
-import ./depths { meters }
+import ./depths { Depth, meters }
+import ./descriptions { Cell }
 import ./intervals { Interval }
+import ./links { Link }
 import ./pages { Page, PrintedRow }
 import ./problems
 import ./scales { Label, Ruler }
 
-pub data StripLog { core: Core, intervals: List<Interval> }
+pub data StripLog { core: Core, intervals: List<Interval>, links: List<Link> }
 
 pub fn read(text: Str) -> StripLog {
   document = pages.parse(text)
-  var core = Core.new()
-  for page in document.pages { add_page(edit core, page, document.key) }
-  if core.rows.is_empty() {
-    fail problems.at(1, "the log shows no rock and no missing core")
+  var core = Core.new(), cells = List<Cell>()
+  for page in document.pages {
+    first_row = core.rows.size
+    row_depths = add_page(edit core, page, document.key)
+    follows_skipped_depth = core.rows.get(first_row)?.material is some(:not_logged)
+    cells.append(description_cells(page, row_depths, follows_skipped_depth))
   }
 
-  StripLog { intervals: intervals.layers_and_gaps(core), core }
+  layers_and_gaps = intervals.layers_and_gaps(core)
+  top = layers_and_gaps.first()?.top
+    else fail problems.at(1, "the log shows no rock and no missing core")
+  StripLog {
+    links: links.link(descriptions.gather(cells, top), layers_and_gaps),
+    intervals: layers_and_gaps,
+    core,
+  }
 }
 
-fn add_page(edit core: Core, page: Page, key: Map<Text, Text>) {
-  // A page that only finishes a description needs no scale.
-  if not page.rows.any(row => row.is_drawn()) { return }
+// Returns the depth of each of the page's rows, or none for those above or below all that it draws.
+fn add_page(edit core: Core, page: Page, key: Map<Text, Text>) -> List<Depth?> {
+  var row_depths = List<Depth?>()
+  row_depths.grow_to(page.rows.size, none)
 
+  // A page that only finishes a description needs no scale.
+  first = page.rows.find_where(row => row.is_drawn()) else return row_depths
+  last = page.rows.find_last_where(row => row.is_drawn()) else panic("a row is drawn")
   ruler = scales.fit(page.heading_line, page.scale, labels_of(page))
-  for index, printed in page.rows {
-    if not printed.is_drawn() { continue }
-    row = place(printed, index, ruler, key)
-    core.add(row) catch overlap {
-      fail problems.at(
-        printed.line,
-        "this row starts at {meters(row.top.above)} m, but the log has already reached {meters(overlap.bottom.below)} m",
-      )
+  for index in first..=last {
+    printed = page.rows[index]
+    if printed.is_drawn() {
+      add_row(edit core, place(printed, index, ruler, key), printed.line)
     }
+
+    // A blank row lies in the gap that begins where the core has got to.
+    reached = core.rows.last() else panic("the first drawn row has been added")
+    row_depths[index] = if printed.is_drawn() { reached.top.above } else { reached.bottom.above }
   }
+
+  row_depths
+}
+
+fn add_row(edit core: Core, row: Row, line: Int) {
+  core.add(row) catch overlap {
+    start = meters(row.top.above)
+    reached = meters(overlap.bottom.below)
+    fail problems.at(
+      line,
+      "this row starts at {start} m, but the log has already reached {reached} m",
+    )
+  }
+}
+
+// Leaves out the empty rows at each end of the page, so that a description can cross them.
+fn description_cells(page: Page, row_depths: [Depth?], follows_skipped_depth: Bool) -> List<Cell> {
+  first = page.rows.find_where(row => not row.is_empty()) else return []
+  last = page.rows.find_last_where(row => not row.is_empty()) else panic("a row isn't empty")
+  var cells = List<Cell>()
+  for index in first..=last {
+    cells.push(Cell {
+      line: page.rows[index].line,
+      text: page.rows[index].description,
+      depth: row_depths[index],
+      follows_skipped_depth: follows_skipped_depth and index == first,
+    })
+  }
+
+  cells
 }
 
 fn labels_of(page: Page) -> List<Label> {

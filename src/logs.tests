@@ -92,3 +92,49 @@ test "the key names rocks throughout the log, and joins patterns that share a na
 
   expect spans(log) == [(0, 2000, :rock("Limestone")), (2000, 3000, :rock("SST"))]
 }
+
+fn described(log: StripLog) -> List<(Int, Text, Bool)> {
+  log.links.map(link => (Int(link.interval), link.description.text, link.is_doubtful))
+}
+
+test "descriptions spill over a page's end, and below the end of the hole" {
+  log = read_lines([
+    "#",
+    "0    |SST |         |       | * Pale,",
+    "     |SHL |         |       |   fine",
+    "2    |    |         |       |",
+    "#",
+    "2    |COA |         |       |   sand",
+    "3    |    |         |       | * Dark",
+    "#",
+    "     |    |         |       |   mud",
+    "     |    |         |       | * Bright",
+  ])
+
+  expect described(log)
+    == [(0, "Pale, fine sand", false), (1, "Dark mud", false), (2, "Bright", false)]
+}
+
+test "a description beside blank rows belongs to their gap" {
+  log = read_lines([
+    "#",
+    "0    |SST |         |       |",
+    "1    |    |         |       | Not cored",
+    "     |SST |         |       |",
+  ])
+
+  expect described(log) == [(1, "Not cored", false)]
+}
+
+test "text that may be left from a lost page is in doubt" {
+  log = read_lines([
+    "#",
+    "0    |SST |         |       |",
+    "1    |SST |         |       | * Pale,",
+    "#",
+    "8    |SHL |         |       |   and coarse",
+    "9    |SHL |         |       |",
+  ])
+
+  expect described(log) == [(0, "Pale,", false), (2, "and coarse", true)]
+}

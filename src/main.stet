@@ -44,6 +44,14 @@ fn main() -> u8 {
     return io.report(bad_log, "striplog: {describe(problem)}")
   }
 
+  for link in log.links {
+    if link.is_doubtful {
+      Log.line(
+        "striplog: warning: line {link.description.line}: this description may belong to another layer, so begin it with a depth, such as @12.35"
+      )
+    }
+  }
+
   var report = reports.listing(log)
   if options.length is some(length) {
     report += "\n{reports.cutting_plan(log, length, options.kerf)}"

@@ -12,7 +12,7 @@ const short_log = """
 
 const short_listing = """
   Layers and gaps
-  Top (m)  Bottom (m)  Length (mm)  Material
+  Top (m)  Bottom (m)  Length (mm)  Material        Description
     1.000       1.300          300  SST
     1.300       1.400          100  (missing core)
     1.400       1.500          100  SHL
@@ -83,5 +83,22 @@ test "a reader that goes away ends the tool with 141" with scenarios {
     process = start_command("log")
     process.close_output()
     expect process.wait_for_exit(1m) == 141
+  })
+}
+
+test "a doubtful link is marked and warned of, until its depth is stated" with scenarios {
+  log = """
+    Depth | Rock | Fractures | Missing | Description
+    1.0   | SST  |           |         | * Pale,
+    1.1   | COA  |           |         |   fine
+          | SHL  |           |         | * Dark
+    """
+  with_tool(() => {
+    doubtful = run_command("", input: log)
+    expect doubtful.exit_code == 0 and doubtful.stdout.contains("COA       (?) Dark\n")
+    expect doubtful.stderr.starts_with("striplog: warning: line 4: ")
+
+    stated = run_command("", input: log.replace("Dark", "@1.2 Dark"))
+    expect stated.stdout.contains("SHL       Dark\n") and stated.stderr == ""
   })
 }

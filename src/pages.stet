@@ -23,6 +23,8 @@ pub data PrintedRow {
 // A row with nothing drawn in it may still hold a label, or the end of a description.
 pub fn PrintedRow.is_drawn(self) -> Bool { @is_missing or not @pattern.is_empty() }
 
+pub fn PrintedRow.is_empty(self) -> Bool { not @is_drawn() and @description.is_empty() }
+
 const heading = "Depth | Rock | Fractures | Missing | Description"
 
 type Parser {

@@ -20,10 +20,24 @@ fn material_name(material: Material) -> Text {
 
 pub fn listing(log: StripLog) -> Text { "{interval_section(log)}\n{fracture_section(log)}" }
 
+// Returns the descriptions of each interval.
+fn description_texts(log: StripLog) -> List<List<Text>> {
+  var texts = List.filled(log.intervals.size, List<Text>())
+  for link in log.links {
+    mark = if link.is_doubtful { "(?) " } else { "" }
+    texts[link.interval].push("{mark}{link.description.text}")
+  }
+
+  texts
+}
+
 fn interval_section(log: StripLog) -> Text {
-  var rows: List<List<Text>> = [span_headings + ["Material"]]
-  for interval in log.intervals {
-    rows.push(span(interval.top, interval.bottom) + [material_name(interval.material)])
+  texts = description_texts(log)
+  var rows: List<List<Text>> = [span_headings + ["Material", "Description"]]
+  for index, interval in log.intervals {
+    cells = span(interval.top, interval.bottom) + [material_name(interval.material)]
+    rows.push(cells + copy texts[index].first_items(1))
+    for i in 1..texts[index].size { rows.push(["", "", "", "", texts[index][i]]) }
   }
 
   "Layers and gaps\n{unicode.format_table(rows, [:right, :right, :right])}"
