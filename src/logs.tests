@@ -138,3 +138,62 @@ test "text that may be left from a lost page is in doubt" {
 
   expect described(log) == [(0, "Pale,", false), (2, "and coarse", true)]
 }
+
+type Few = Int where 1 <= it <= 5
+data Bed { thickness: Few, description_lines: Few, has_gap_below: Bool }
+
+// Writes each bed's description at its top, or as soon below that as there's room.
+fn description_strip(beds: [Bed], spacing: Int) -> List<Text> {
+  var strip = List<Text>(), top = 0
+  for number, bed in beds {
+    strip.grow_to(max(top, strip.size), "")
+    strip.push("* bed {number}")
+    strip.grow_by(bed.description_lines - 1, "more")
+    top += bed.thickness + if bed.has_gap_below { 1 } else { 0 }
+    if number < beds.size - 1 { strip.grow_by(spacing, "") }
+  }
+
+  strip
+}
+
+test "every description finds its bed, however far it's pushed down" (
+  first: Bed,
+  rest: List<Bed>,
+  page_rows: Few,
+  is_spaced: Bool,
+) {
+  beds = [first] + rest
+  var drawing = List<Text>(), expected = List<(Material, Text)>()
+  for number, bed in beds {
+    rock = "R{number}"
+    drawing.grow_by(bed.thickness, "{rock.pad_end(4)}|         |       ")
+    if bed.has_gap_below { drawing.push("    |         |   X   ") }
+    expected.push((:rock(rock), "bed {number}" + " more".repeat(bed.description_lines - 1)))
+  }
+
+  var strip = description_strip(beds, if is_spaced { 1 } else { 0 }), lines = List<Text>()
+  strip.grow_to(max(strip.size, drawing.size), "")
+  drawing.grow_to(strip.size, "    |         |       ")
+  for row in 0..strip.size {
+    if row % page_rows == 0 { lines.append(["Scale: 1 m per row", "#"]) }
+    lines.push("{row.zero_pad(5)}|{drawing[row]}|{strip[row]}")
+  }
+
+  log = read_lines(lines.map(line => line[..]))
+  expect log.links.map(link => (log.intervals[link.interval].material, link.description.text))
+    == expected
+  if not beds.any(bed => bed.has_gap_below) { expect not log.links.any(link => link.is_doubtful) }
+}
+
+const example: [u8] = embed "../examples/bh7.txt"
+
+test "a damaged log is read or refused, and never panics" (damage: List<(u16, u8)>, end: u16?) {
+  marks = "0159.|*@ \n\u{c}-X:="
+  var input = copy example
+  for (position, mark) in damage.first_items(4) {
+    input[Int(position) * 37 % input.size] = marks[Int(mark) % marks.size]
+  }
+
+  if end is some(size) { input.truncate(Int(size) * 37 % input.size) }
+  _ = read(input.utf8_lossy()) catch _ { return }
+}

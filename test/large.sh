@@ -1,0 +1,21 @@
+#!/bin/sh
+# Reads a 12 km hole, as deep as any that's been drilled, drawn at 10 mm a row on 24,000 pages.
+set -eu
+
+# Each half-meter page has a fractured row and a missing one, in a single rock.
+awk 'BEGIN {
+  for (page = 0; page < 24000; page++) {
+    print "Depth    |Rock|Fractures|Missing|Description"
+    for (row = 0; row < 50; row++) {
+      printf "%9.2f|%s|%9s|%7s|%s\n", page / 2 + row / 100, page % 2 ? "::::" : "----",
+        row == 25 ? "/" : "", row == 49 ? "X" : "", row == 0 ? "* Bed " page : ""
+    }
+  }
+}' > log
+
+"$PROGRAM" log --length 100 > out 2> err
+test ! -s err
+test "$(grep -c ' Bed ' out)" = 24000
+test "$(grep -c 'missing core' out)" = 24000
+grep -qx '96,000 specimens of 100 mm' out
+test "$(tail -n 1 out | tr -s ' ')" = '96000 11999.860 11999.960 ::::'
