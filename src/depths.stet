@@ -1,7 +1,7 @@
 // Depths are whole millimeters below the top of the hole. Logs and reports give them in meters.
 
 pub type Depth = Size
-pub type Length = Depth where it >= 1
+pub type Length = Int where 1 <= it <= 1 << 56  // The upper bound is the same as a Depth's.
 
 type Meters = Decimal(3)
 
