@@ -18,3 +18,20 @@
 5. Each page is read at its own scale, and a log whose depths contradict each other is refused.
 6. A description stays whole and goes to the layer that it describes, however far it spills. If
    that layer is in doubt, I'm told.
+
+## Other rules
+- Where a row's edge falls inside a millimeter, that millimeter is listed with the lower layer. A
+  fracture on either side rules it out, and so does a gap, a change of rock or the end of the log.
+- Pages whose edges differ only by that rounding are joined, with no gap.
+- A row has to cover at least a millimeter, and no depth is above 0 m.
+- A page never takes its scale from an earlier one. A `Scale:` line with no page below it is refused.
+- A row that's marked missing is a gap, even if it shows a rock.
+- A fracture on a row with no rock and no missing mark is refused.
+- A key applies to the whole log, and can't give one pattern to two rocks.
+- A description counts as pushed down if there's at most one empty row between it and the one above.
+- A rock that resumes below a gap is listed as a new layer, and doesn't repeat the description.
+- Text is in doubt if it starts above or below a page's drawn rows without having been pushed there,
+  or has no star and opens a page that follows skipped depth. A doubt doesn't change the exit code.
+- Specimens start at the top of each unbroken piece. The saw's width is left between specimens, but
+  not beside a fracture or a gap.
+- A log has to be UTF-8.

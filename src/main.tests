@@ -102,3 +102,13 @@ test "a doubtful link is marked and warned of, until its depth is stated" with s
     expect stated.stdout.contains("SHL       Dark\n") and stated.stderr == ""
   })
 }
+
+const example_log: [u8] = embed "../examples/bh7.txt"
+const example_report: [u8] = embed "../examples/bh7.out"
+
+test "the example in README.md" with scenarios {
+  with_tool(() => {
+    expect run_command("--length 140 --kerf 3", input: example_log)
+      == CommandResult { stdout: example_report.utf8_lossy() }
+  })
+}
