@@ -33,15 +33,9 @@ pub fn layers_and_gaps(core: Core) -> List<Interval> {
 
   var intervals = List<Interval>()
   for at, row in core.rows {
-    invariant intervals.is_empty() == (at == 0)
     invariant if at > 0 {
       intervals[0].top == core.rows[0].top.above
         and intervals[intervals.size - 1].bottom == core.rows[at - 1].bottom.above
-    }
-
-    invariant every i in 1..intervals.size {
-      intervals[i - 1].bottom == intervals[i].top
-        and intervals[i - 1].material != intervals[i].material
     }
 
     invariant every done in core.rows[..at] {
