@@ -103,6 +103,177 @@ test "a doubtful link is marked and warned of, until its depth is stated" with s
   })
 }
 
+// Expects this report, exit code 0, and a warning for each of the doubtful lines and no others.
+fn expect_report(log: Str, report: Str, doubtful_lines: [Int], arguments: Str = "") {
+  advice = "this description may belong to another layer, so begin it with a depth, such as @12.35"
+  warnings = doubtful_lines.map(line => "striplog: warning: line {line}: {advice}\n").join("")
+  with_tool(() => {
+    expect run_command(arguments, input: log) == CommandResult { stdout: report, stderr: warnings }
+  })
+}
+
+test "a note beside lost core puts the descriptions that it displaces in doubt" with scenarios {
+  log = """
+    Depth | Rock | Fractures | Missing | Description
+    1.0   | SST  |           |         | * Pale sandstone,
+    1.1   |      |           |    X    |   fine grained.
+          | SHL  |           |         | * Core washed out.
+          | COAL |           |         | * Dark shale.
+          | LST  |           |         | * Bright coal.
+          | LST  |           |         | * Gray limestone.
+    """
+  report = """
+    Layers and gaps
+    Top (m)  Bottom (m)  Length (mm)  Material        Description
+      1.000       1.100          100  SST             Pale sandstone, fine grained.
+      1.100       1.200          100  (missing core)
+      1.200       1.300          100  SHL             (?) Core washed out.
+      1.300       1.400          100  COAL            (?) Dark shale.
+      1.400       1.600          200  LST             (?) Bright coal.
+                                                      (?) Gray limestone.
+
+    No fractures
+
+    """
+  expect_report(log, report, [4, 5, 6, 7])
+}
+
+test "a note that states its depth displaces nothing" with scenarios {
+  log = """
+    Depth | Rock | Fractures | Missing | Description
+    1.0   | SST  |           |         | * Pale sandstone,
+    1.1   |      |           |    X    |   fine grained.
+          | SHL  |           |         | * @1.1 Core washed out.
+          | COAL |           |         | * Dark shale.
+          | LST  |           |         | * Bright coal.
+          | LST  |           |         | * Gray limestone.
+    """
+  report = """
+    Layers and gaps
+    Top (m)  Bottom (m)  Length (mm)  Material        Description
+      1.000       1.100          100  SST             Pale sandstone, fine grained.
+      1.100       1.200          100  (missing core)  Core washed out.
+      1.200       1.300          100  SHL             Dark shale.
+      1.300       1.400          100  COAL            Bright coal.
+      1.400       1.600          200  LST             Gray limestone.
+
+    No fractures
+
+    """
+  expect_report(log, report, [])
+}
+
+test "a note on a joint is in doubt, and the specimens are still proposed" with scenarios {
+  log = """
+    Depth | Rock | Fractures | Missing | Description
+    1.0   | SST  |           |         | * Pale sandstone,
+    1.1   | SST  |     /     |         |   fine.
+          | SHL  |           |         | * Joint, iron stained.
+          | SHL  |           |         | * Dark shale.
+          | COAL |           |         | * Bright coal.
+    """
+  report = """
+    Layers and gaps
+    Top (m)  Bottom (m)  Length (mm)  Material  Description
+      1.000       1.200          200  SST       Pale sandstone, fine.
+      1.200       1.400          200  SHL       (?) Joint, iron stained.
+                                                (?) Dark shale.
+      1.400       1.500          100  COAL      Bright coal.
+
+    Fractures
+    Top (m)  Bottom (m)  Length (mm)
+      1.100       1.200          100
+
+    4 specimens of 100 mm
+    No.  Top (m)  Bottom (m)  Rock
+      1    1.000       1.100  SST
+      2    1.200       1.300  SHL
+      3    1.300       1.400  SHL
+      4    1.400       1.500  COAL
+
+    """
+  expect_report(log, report, [4, 5], "--length 100")
+}
+
+test "a note that's pushed to a rock that resumes below its gap is in doubt" with scenarios {
+  log = """
+    Depth | Rock | Fractures | Missing | Description
+    1.0   | SST  |           |         | * Pale sandstone,
+    1.1   |      |           |    X    |   fine grained.
+          | SST  |           |         | * Core washed out.
+          | SST  |           |         |
+    """
+  report = """
+    Layers and gaps
+    Top (m)  Bottom (m)  Length (mm)  Material        Description
+      1.000       1.100          100  SST             Pale sandstone, fine grained.
+      1.100       1.200          100  (missing core)
+      1.200       1.400          200  SST             (?) Core washed out.
+
+    No fractures
+
+    """
+  expect_report(log, report, [4])
+}
+
+test "notes that stay beside their run's first layer aren't in doubt" with scenarios {
+  log = """
+    Depth | Rock | Fractures | Missing | Description
+    1.0   | SST  |           |         | * Pale sandstone.
+    1.1   | SST  |     /     |         | * Joint, clean.
+          | SST  |           |         | * Mica on bedding.
+          | SHL  |           |         | * Dark shale.
+    """
+  report = """
+    Layers and gaps
+    Top (m)  Bottom (m)  Length (mm)  Material  Description
+      1.000       1.300          300  SST       Pale sandstone.
+                                                Joint, clean.
+                                                Mica on bedding.
+      1.300       1.400          100  SHL       Dark shale.
+
+    Fractures
+    Top (m)  Bottom (m)  Length (mm)
+      1.100       1.200          100
+
+    """
+  expect_report(log, report, [])
+}
+
+test "a run carries on over a page, and ends where there's room" with scenarios {
+  log = """
+    Depth | Rock | Fractures | Missing | Description
+    1.0   | SST  |           |         | * Pale sandstone.
+    1.1   | SST  |           |         | * Mica on bedding,
+          | SST  |     /     |         |   and some coal.
+
+    Scale: 50 mm per row
+    Depth | Rock | Fractures | Missing | Description
+    1.3   | SHL  |           |         |
+          | SHL  |           |         | * Joint, clean.
+          | SHL  |           |         |
+          | SHL  |           |         | * Dark shale.
+          | SHL  |           |         |
+          | SHL  |           |         |
+          | SHL  |           |         | * Pyrite.
+    """
+  report = """
+    Layers and gaps
+    Top (m)  Bottom (m)  Length (mm)  Material  Description
+      1.000       1.300          300  SST       Pale sandstone.
+                                                Mica on bedding, and some coal.
+      1.300       1.650          350  SHL       (?) Joint, clean.
+                                                (?) Dark shale.
+                                                Pyrite.
+
+    Fractures
+    Top (m)  Bottom (m)  Length (mm)
+      1.200       1.300          100
+
+    """
+  expect_report(log, report, [9, 11])
+}
+
 const example_log: [u8] = embed "../examples/bh7.txt"
 const example_report: [u8] = embed "../examples/bh7.out"
 
