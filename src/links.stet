@@ -12,6 +12,28 @@ pub data Link {
   is_doubtful: Bool = false,
 }
 
+// Whether this interval is a rock that carries on from a layer above, with only gaps between.
+spec fn resumes(intervals: [Interval], index: Int) -> Bool {
+  0 <= index < intervals.size and intervals[index].material is :rock(_) and any above in 0..index {
+    intervals[above].material == intervals[index].material
+      and every between in above + 1..index { intervals[between].material is not :rock(_) }
+  }
+}
+
+// Whether the description at `first` begins a run, which goes on at least as far as `last`.
+spec fn is_run(links: [Link], first: Int, last: Int) -> Bool {
+  0 <= first < last < links.size
+    and links[first].description.position is not :crowded
+    and every i in first + 1..last + 1 { links[i].description.position is :crowded }
+}
+
+// Whether a crowded description has found no layer of its own.
+spec fn is_spare(links: [Link], intervals: [Interval], index: Int) -> Bool {
+  0 < index < links.size
+    and (links[index].interval == links[index - 1].interval
+      or resumes(intervals, links[index].interval))
+}
+
 // A crowded description goes to the first layer that was passed over without one. Any other goes to
 // the interval at its depth. The links are in the order of the descriptions.
 pub fn link(descriptions: [Description], intervals: [Interval]) -> List<Link> {
@@ -19,6 +41,19 @@ pub fn link(descriptions: [Description], intervals: [Interval]) -> List<Link> {
   claim if succeeds {
     result.size == descriptions.size
       and every i in 0..result.size { result[i].description == descriptions[i] }
+  }
+
+  // Where a run has a description to spare, each one that may have been displaced is in doubt.
+  claim if succeeds {
+    every first in 0..result.size {
+      every spare in 0..result.size {
+        if is_run(result, first, spare) and is_spare(result, intervals, spare) {
+          every i in first + 1..spare + 1 {
+            result[i].is_doubtful or result[i].beside == result[first].interval
+          }
+        }
+      }
+    }
   }
 
   // Whether each interval is a layer that still needs a description.

@@ -156,6 +156,19 @@ fn description_strip(beds: [Bed], spacing: Int) -> List<Text> {
   strip
 }
 
+// Prints the drawing beside the description strip, at a meter a row, and reads that log.
+fn read_strips(take drawing: List<Text>, take strip: List<Text>, page_rows: Few) -> StripLog {
+  var lines = List<Text>()
+  strip.grow_to(max(strip.size, drawing.size), "")
+  drawing.grow_to(strip.size, "    |         |       ")
+  for row in 0..strip.size {
+    if row % page_rows == 0 { lines.append(["Scale: 1 m per row", "#"]) }
+    lines.push("{row.zero_pad(5)}|{drawing[row]}|{strip[row]}")
+  }
+
+  read_lines(lines.map(line => line[..]))
+}
+
 test "every description finds its bed, however far it's pushed down" (
   first: Bed,
   rest: List<Bed>,
@@ -171,18 +184,54 @@ test "every description finds its bed, however far it's pushed down" (
     expected.push((:rock(rock), "bed {number}" + " more".repeat(bed.description_lines - 1)))
   }
 
-  var strip = description_strip(beds, if is_spaced { 1 } else { 0 }), lines = List<Text>()
-  strip.grow_to(max(strip.size, drawing.size), "")
-  drawing.grow_to(strip.size, "    |         |       ")
-  for row in 0..strip.size {
-    if row % page_rows == 0 { lines.append(["Scale: 1 m per row", "#"]) }
-    lines.push("{row.zero_pad(5)}|{drawing[row]}|{strip[row]}")
-  }
-
-  log = read_lines(lines.map(line => line[..]))
+  log = read_strips(drawing, description_strip(beds, if is_spaced { 1 } else { 0 }), page_rows)
   expect log.links.map(link => (log.intervals[link.interval].material, link.description.text))
     == expected
   if not beds.any(bed => bed.has_gap_below) { expect not log.links.any(link => link.is_doubtful) }
+}
+
+// A joint is in the last bed's rock, so after lost core it's a rock that resumes.
+type Feature = bed | joint | lost_core
+data Stretch { feature: Feature, thickness: Few, description_lines: Few, has_note: Bool }
+
+// Every bed is described, and a joint or lost core may have a note. The writer knows the depth that
+// each is about, so this needs no rule for doubt to say which links are wrong.
+test "a description on the wrong layer is marked, unless the slip ends on a gap" (
+  first: Stretch,
+  rest: List<Stretch>,
+  page_rows: Few,
+  is_spaced: Bool,
+) {
+  var drawing = List<Text>(), strip = List<Text>(), true_depths = List<Int>(), beds = 0
+  for stretch in [Stretch { ..first, feature: :bed }] + rest {
+    if stretch.feature is :bed or stretch.has_note {
+      if is_spaced and not strip.is_empty() { strip.push("") }
+      strip.grow_to(max(drawing.size, strip.size), "")
+      strip.push("* Text")
+      strip.grow_by(stretch.description_lines - 1, "more")
+      true_depths.push(drawing.size * 1000)
+    }
+
+    if stretch.feature is :bed { beds += 1 }
+    rock = "R{beds}".pad_end(4)
+    drawing.grow_by(stretch.thickness, match stretch.feature {
+      :bed => "{rock}|         |       "
+      :joint => "{rock}|    /    |       "
+      :lost_core => "    |         |   X   "
+    })
+  }
+
+  log = read_strips(drawing, strip, page_rows)
+  expect log.links.size == true_depths.size
+
+  // A description that slips onto a gap looks like the gap's own, so it leaves none to spare.
+  var ends_on_gap = false
+  for index, link in reverse log.links {
+    interval = log.intervals[link.interval]
+    is_wrong = not (interval.top <= true_depths[index] < interval.bottom)
+    ends_on_gap = is_wrong and (ends_on_gap or interval.material is :missing)
+    if is_wrong and not ends_on_gap { expect link.is_doubtful }
+  }
 }
 
 const example: [u8] = embed "../examples/bh7.txt"
