@@ -1,13 +1,10 @@
 # Notes
 
 ## Open questions
-- **What do the lab's real logs look like?** SPEC.md gives no sample, so the layout in README.md is
-  our own. A log that doesn't fit it is refused, with the line at fault.
-- **Are two beds with the same pattern a change of rock?** We take the rock strip as the only
-  authority. A second description beside an unbroken pattern doesn't split the layer, so a specimen
-  may cross it.
-- **Is depth that the log skips an error?** We list it as a gap that's "not logged", and cut nothing
-  from it. So a lost page shows as a gap, and doesn't stop the rest from being read.
+- **Should the exception to the rule for spare descriptions apply when a run opens with an `@` depth
+  further down?** The descriptions that start beside that deeper layer can then go to layers above
+  it, and be displaced without a mark, which falls short of rule 7. We apply the exception as it was
+  given, and README.md lists this among what can go unmarked.
 
 ## Rules that must always hold
 1. Layers and gaps cover the logged depth exactly, in whole millimeters, without overlap.
@@ -18,8 +15,12 @@
 5. Each page is read at its own scale, and a log whose depths contradict each other is refused.
 6. A description stays whole and goes to the layer that it describes, however far it spills. If
    that layer is in doubt, I'm told.
+7. Where a spill leaves a description to spare, I'm told of each one that it may have displaced.
+8. A mark never changes a link, an interval or a specimen.
 
 ## Other rules
+- Only the rock strip divides layers. A second description beside an unbroken pattern doesn't split
+  the layer, so a specimen may cross it.
 - Where a row's edge falls inside a millimeter, that millimeter is listed with the lower layer. A
   fracture on either side rules it out, and so does a gap, a change of rock or the end of the log.
 - Pages whose edges differ only by that rounding are joined, with no gap.
@@ -29,6 +30,8 @@
 - A fracture on a row with no rock and no missing mark is refused.
 - A key applies to the whole log, and can't give one pattern to two rocks.
 - A description counts as pushed down if there's at most one empty row between it and the one above.
+- A description that starts above or below a page's drawn rows counts as beside the last drawn row
+  above it, for its link and for the exception to the rule for spare descriptions.
 - A rock that resumes below a gap is listed as a new layer, and doesn't repeat the description.
 - Text is in doubt if it starts above or below a page's drawn rows without having been pushed there,
   or has no star and opens a page that follows skipped depth. A doubt doesn't change the exit code.

@@ -37,7 +37,7 @@ Depth | Rock   | Fractures | Missing | Description
 ------+--------+-----------+---------+--------------------------
 12.8  | __|__| |           |         |   calcite veins.
       | _|__|_ |           |         |
-      | __|__| |     \     |         | * Iron-stained joint.
+      | __|__| |     \     |         | * @12.9 Iron-stained joint.
       | _|__|_ |           |         |
 13.0  | __|__| |           |         |
       | _|__|_ |           |         |
@@ -84,8 +84,28 @@ No.  Top (m)  Bottom (m)  Rock
   next page or below the last layer. It belongs to the layer or gap that it starts beside. But if the
   description above has pushed it down, it goes to the first layer that was passed over without one.
   Where that's in doubt, it's marked `(?)` and there's a warning. To settle it, begin it with a depth
-  in its layer, as in `* @12.35 Bright, brittle.` Do that too for a gap's description that's pushed
-  below its gap.
+  in its layer, as in `* @12.35 Bright, brittle.` Do that too for a note on a joint or a gap, if
+  it's pushed down.
+
+## When a link is in doubt
+A note that's pushed down can take a layer's place, so that each description after it slips by one.
+- **A run** is a description and all that are pushed down after it, one after another, over pages
+  too. One that has an `@` depth, or isn't pushed down, begins a new run.
+- A pushed-down description is **spare** if it goes to the same layer or gap as the one before it, or
+  to a rock that resumes below a gap.
+- A spare one is marked, and so is every pushed-down one above it in its run. The exception is any
+  that starts beside the layer or gap that the run's first description went to.
+
+A description that's pushed past a whole layer or gap can also be marked where there are too few
+descriptions to go round, or too many. Text that nothing places is marked too, such as the end of a
+description from a lost page.
+
+A wrong link can still go unmarked:
+- if a note takes the place of a layer that has no description of its own, so that none is spare
+- if the slip ends with a description on a gap, where it looks like the gap's own
+- if an `@` depth or more than one empty row ends the run before it reaches a spare description
+- if it comes under the exception above, as it can when a run opens with an `@` depth further down
+- if it wasn't pushed down, but was written beside the wrong layer or given the wrong depth.
 
 ## What's proved, and what's tested
 These are proved for any rows, once they've been read from the text:
@@ -96,10 +116,14 @@ These are proved for any rows, once they've been read from the text:
 - Each specimen has the requested length, and starts at least a saw's width below the one before.
 - A scale puts each row at its exact depth, rounded by less than a millimeter.
 - Linking descriptions to layers doesn't drop, repeat or alter any.
+- A spare description and the pushed-down ones above it in its run are put in doubt, with just the
+  exception above. Putting a description in doubt changes nothing else about any link.
 
 That a page's labels agree with its scale is checked on every run.
 
 The rest is only tested: reading the text into rows and descriptions, finding skipped depth, listing
-fractures, choosing a description's layer, proposing as many specimens as will fit, and printing.
-The tests compare the report with a slow model on random logs, and run a 12 km log of 1.2 million
-rows, which takes about a second and 350 MB. The log and the report are both held in memory.
+fractures, telling which descriptions are pushed down, choosing a description's layer, the other
+reasons for doubt, proposing as many specimens as will fit, and printing, marks and warnings
+included. The tests compare the report with a slow model on random logs, look for unmarked wrong
+links in random logs with notes, and run a 12 km log of 1.2 million rows, which takes about a second
+and 350 MB. The log and the report are both held in memory.

@@ -21,7 +21,7 @@ Depth | Rock   | Fractures | Missing | Description
 ------+--------+-----------+---------+--------------------------
 12.8  | __|__| |           |         |   calcite veins.
       | _|__|_ |           |         |
-      | __|__| |     \     |         | * Iron-stained joint.
+      | __|__| |     \     |         | * @12.9 Iron-stained joint.
       | _|__|_ |           |         |
 13.0  | __|__| |           |         |
       | _|__|_ |           |         |

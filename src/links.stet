@@ -23,7 +23,7 @@ spec fn resumes(intervals: [Interval], index: Int) -> Bool {
 // Whether the description at `first` begins a run, which goes on at least as far as `last`.
 spec fn is_run(links: [Link], first: Int, last: Int) -> Bool {
   0 <= first < last < links.size
-    and links[first].description.position is not :crowded
+    and (first == 0 or links[first].description.position is not :crowded)
     and every i in first + 1..last + 1 { links[i].description.position is :crowded }
 }
 
@@ -32,6 +32,16 @@ spec fn is_spare(links: [Link], intervals: [Interval], index: Int) -> Bool {
   0 < index < links.size
     and (links[index].interval == links[index - 1].interval
       or resumes(intervals, links[index].interval))
+}
+
+// Whether a description is at or above a spare one in its run, and starts away from the interval
+// that the run's first went to.
+spec fn may_be_displaced(links: [Link], intervals: [Interval], index: Int) -> Bool {
+  0 <= index < links.size and any first in 0..index {
+    links[index].beside != links[first].interval and any spare in index..links.size {
+      is_run(links, first, spare) and is_spare(links, intervals, spare)
+    }
+  }
 }
 
 // A crowded description goes to the first layer that was passed over without one. Any other goes to
@@ -45,14 +55,8 @@ pub fn link(descriptions: [Description], intervals: [Interval]) -> List<Link> {
 
   // Where a run has a description to spare, each one that may have been displaced is in doubt.
   claim if succeeds {
-    every first in 0..result.size {
-      every spare in 0..result.size {
-        if is_run(result, first, spare) and is_spare(result, intervals, spare) {
-          every i in first + 1..spare + 1 {
-            result[i].is_doubtful or result[i].beside == result[first].interval
-          }
-        }
-      }
+    every i in 0..result.size {
+      if may_be_displaced(result, intervals, i) { result[i].is_doubtful }
     }
   }
 
@@ -77,6 +81,7 @@ pub fn link(descriptions: [Description], intervals: [Interval]) -> List<Link> {
   }
 
   mark_doubts(edit links, intervals)
+  mark_spares(edit links, intervals)
   links
 }
 
@@ -88,9 +93,28 @@ fn interval_at(intervals: [Interval], depth: Depth) -> Size? {
 // Says which intervals can be expected to have a description. A gap can't, and nor can a rock that
 // just carries on below one.
 fn new_layers(intervals: [Interval]) -> List<Bool> {
+  claim result.size == intervals.size
+  claim every i in 0..result.size {
+    result[i] == (intervals[i].material is :rock(_) and not resumes(intervals, i))
+  }
+
   var is_new = List<Bool>(), rock_above: Str? = none
-  for interval in intervals {
+  spec var last_rock = -1
+  for at, interval in intervals {
+    invariant is_new.size == at and -1 <= last_rock < at
+    invariant match rock_above {
+      some(rock) => last_rock >= 0 and intervals[last_rock].material == :rock(rock)
+      none => last_rock == -1
+    }
+
+    invariant every i in last_rock + 1..at { intervals[i].material is not :rock(_) }
+    invariant every i in 0..at {
+      is_new[i] == (intervals[i].material is :rock(_) and not resumes(intervals, i))
+    }
+
     if interval.material is :rock(rock) {
+      prove resumes(intervals, at) == (rock_above == rock)
+      spec last_rock = at
       is_new.push(rock_above != rock)
       rock_above = rock
     } else {
@@ -106,11 +130,16 @@ fn first_set(flags: [Bool], first: Size, last: Size) -> Size {
   first + (flags[first..last].find(true) else last - first)
 }
 
+spec fn same_but_for_marks(after: [Link], before: [Link]) -> Bool {
+  after.size == before.size and every i in 0..after.size {
+    after[i] == Link { ..before[i], is_doubtful: after[i].is_doubtful }
+  }
+}
+
 // Linking by order assumes one description for each layer. That's in doubt where the descriptions
 // run out early, or where one is left over, and the doubt passes up the crowded run.
 fn mark_doubts(edit links: List<Link>, intervals: [Interval]) {
-  claim links.size == old links.size
-  claim every i in 0..links.size { links[i].description == (old links)[i].description }
+  claim same_but_for_marks(links, old links)
 
   is_new = new_layers(intervals)
   described = Set.of(links.map(each_link => each_link.interval))
@@ -123,5 +152,57 @@ fn mark_doubts(edit links: List<Link>, intervals: [Interval]) {
       and (next.is_doubtful or next.interval == current.interval)
     links[index].is_doubtful =
       current.description.position is :adrift or (current.had_choice and (runs_out or is_shifted))
+  }
+}
+
+// A note that's pushed down takes a layer's turn, and each description after it slips by one, until
+// one is left to spare. Any above that in its run could be the note. But one that starts beside the
+// interval that the run began with hasn't been pushed out of it.
+fn mark_spares(edit links: List<Link>, intervals: [Interval]) {
+  claim same_but_for_marks(links, old links)
+  claim every i in 0..links.size {
+    links[i].is_doubtful
+      == ((old links)[i].is_doubtful or may_be_displaced(old links, intervals, i))
+  }
+
+  is_new = new_layers(intervals)
+  var run_start = 0, settled = 0
+  for index in 1..links.size {
+    invariant same_but_for_marks(links, old links) and 0 <= run_start <= settled < index
+    invariant run_start == 0 or (old links)[run_start].description.position is not :crowded
+    invariant every i in run_start + 1..index { (old links)[i].description.position is :crowded }
+    invariant every i in settled + 1..index { not is_spare(old links, intervals, i) }
+    invariant every i in 0..links.size {
+      links[i].is_doubtful
+        == ((old links)[i].is_doubtful
+          or (i <= settled and may_be_displaced(old links, intervals, i)))
+    }
+
+    interval = links[index].interval
+    is_resumed = intervals[interval].material is :rock(_) and not is_new[interval]
+    if links[index].description.position is not :crowded {
+      prove every i in settled + 1..index + 1 { not may_be_displaced(old links, intervals, i) }
+      run_start = index
+      settled = index
+    } else if is_resumed or interval == links[index - 1].interval {
+      prove is_run(old links, run_start, index) and is_spare(old links, intervals, index)
+      prove every i in settled + 1..index + 1 {
+        may_be_displaced(old links, intervals, i)
+          == ((old links)[i].beside != (old links)[run_start].interval)
+      }
+
+      for above in settled + 1..index + 1 {
+        invariant same_but_for_marks(links, old links)
+        invariant every i in 0..links.size {
+          links[i].is_doubtful
+            == ((old links)[i].is_doubtful
+              or (i < above and may_be_displaced(old links, intervals, i)))
+        }
+
+        if links[above].beside != links[run_start].interval { links[above].is_doubtful = true }
+      }
+
+      settled = index
+    }
   }
 }

@@ -40,8 +40,47 @@ test "too few crowded descriptions are all in doubt" {
   expect linked("abcddd", [(0, :free), (300, :crowded), (400, :crowded)]) == "0 1? 2?"
 }
 
-test "one too many puts the one that may be about a gap in doubt" {
-  expect linked("axbbb", [(0, :free), (200, :crowded), (300, :crowded)]) == "0 2? 2"
+test "one too many is in doubt, and so is the one that may be about a gap" {
+  expect linked("axbbb", [(0, :free), (200, :crowded), (300, :crowded)]) == "0 2? 2?"
+}
+
+test "a run's doubt ends at its last spare description" {
+  expect linked("abbccd", [(0, :free), (100, :crowded), (200, :crowded), (300, :crowded)])
+    == "0 1? 1? 2"
+  expect linked("abbccd", [(0, :free)] + List.filled_by(5, i => (Depth(i * 100 + 100), :crowded)))
+    == "0 1? 1? 2? 2? 3"
+}
+
+test "a second description of a gap is spare, but its first isn't" {
+  expect linked("axx", [(0, :free), (100, :crowded)]) == "0 1"
+  expect linked("axx", [(0, :free), (100, :crowded), (200, :crowded)]) == "0 1? 1?"
+}
+
+test "a rock resumes below any number of gaps, but not below another rock" {
+  expect linked("ax a", [(0, :free), (300, :crowded)]) == "0 3?"
+  expect linked("abxa", [(0, :free), (100, :free), (300, :crowded)]) == "0 1 3"
+}
+
+test "a description that isn't pushed down begins a new run" {
+  position: Position = each(:free, :stated(200))
+  expect linked("abccdd", [
+    (0, :free),
+    (100, :crowded),
+    (200, position),
+    (400, :crowded),
+    (500, :crowded),
+  ]) == "0 1 2 3? 3?"
+}
+
+test "the exception goes by where the run's first description went, not where it starts" {
+  expect linked("abbb", [(100, :stated(0)), (200, :crowded), (300, :crowded)]) == "0 1? 1?"
+  expect linked("abcc", [
+    (0, :free),
+    (0, :stated(200)),
+    (100, :crowded),
+    (200, :crowded),
+    (300, :crowded),
+  ]) == "0 2 1? 2 2"
 }
 
 test "a description that's taken from beside a gap is in doubt" {

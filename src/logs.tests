@@ -139,6 +139,16 @@ test "text that may be left from a lost page is in doubt" {
   expect described(log) == [(0, "Pale,", false), (2, "and coarse", true)]
 }
 
+test "a spare description below the last row counts as beside the last layer" {
+  log = read_lines([
+    "#",
+    "0    |SST |         |       | * Pale",
+    "1    |    |         |       | * Micaceous",
+  ])
+
+  expect described(log) == [(0, "Pale", false), (0, "Micaceous", false)]
+}
+
 type Few = Int where 1 <= it <= 5
 data Bed { thickness: Few, description_lines: Few, has_gap_below: Bool }
 
