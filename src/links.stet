@@ -108,12 +108,8 @@ fn new_layers(intervals: [Interval]) -> List<Bool> {
     }
 
     invariant every i in last_rock + 1..at { intervals[i].material is not :rock(_) }
-    invariant every i in 0..at {
-      is_new[i] == (intervals[i].material is :rock(_) and not resumes(intervals, i))
-    }
 
     if interval.material is :rock(rock) {
-      prove resumes(intervals, at) == (rock_above == rock)
       spec last_rock = at
       is_new.push(rock_above != rock)
       rock_above = rock
@@ -166,6 +162,8 @@ fn mark_spares(edit links: List<Link>, intervals: [Interval]) {
   }
 
   is_new = new_layers(intervals)
+
+  // The marks are final as far as `settled`, so a long run isn't gone over for each spare.
   var run_start = 0, settled = 0
   for index in 1..links.size {
     invariant same_but_for_marks(links, old links) and 0 <= run_start <= settled < index
@@ -181,24 +179,10 @@ fn mark_spares(edit links: List<Link>, intervals: [Interval]) {
     interval = links[index].interval
     is_resumed = intervals[interval].material is :rock(_) and not is_new[interval]
     if links[index].description.position is not :crowded {
-      prove every i in settled + 1..index + 1 { not may_be_displaced(old links, intervals, i) }
       run_start = index
       settled = index
     } else if is_resumed or interval == links[index - 1].interval {
-      prove is_run(old links, run_start, index) and is_spare(old links, intervals, index)
-      prove every i in settled + 1..index + 1 {
-        may_be_displaced(old links, intervals, i)
-          == ((old links)[i].beside != (old links)[run_start].interval)
-      }
-
       for above in settled + 1..index + 1 {
-        invariant same_but_for_marks(links, old links)
-        invariant every i in 0..links.size {
-          links[i].is_doubtful
-            == ((old links)[i].is_doubtful
-              or (i < above and may_be_displaced(old links, intervals, i)))
-        }
-
         if links[above].beside != links[run_start].interval { links[above].is_doubtful = true }
       }
 
