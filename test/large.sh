@@ -19,3 +19,16 @@ test "$(grep -c ' Bed ' out)" = 24000
 test "$(grep -c 'missing core' out)" = 24000
 grep -qx '96,000 specimens of 100 mm' out
 test "$(tail -n 1 out | tr -s ' ')" = '96000 11999.860 11999.960 ::::'
+
+# Now the descriptions fill the strip, in one run. A note at the top of the second bed slips every
+# later one by a layer, and the only spare is the last, 12 km down.
+awk -F'|' -v OFS='|' '
+  $5 == "* Bed 1" { $5 = "* Note"; print; next }
+  $5 ~ /Bed/ { bed = substr($5, 7) + 0; if (bed > 0) $5 = "* Bed " bed - 1 }
+  $5 == "" { $5 = $1 == " 11999.51" ? "* Bed 23999" : "x" }
+  { print }
+' log > slipped
+
+"$PROGRAM" slipped > out 2> err
+test "$(grep -c '(?)' out)" = 24000
+test "$(grep -c 'warning' err)" = 24000
