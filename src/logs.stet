@@ -39,15 +39,12 @@ fn add_page(edit core: Core, page: Page, key: Map<Text, Text>) -> List<Depth?> {
   first = page.rows.find_where(row => row.is_drawn()) else return row_depths
   last = page.rows.find_last_where(row => row.is_drawn()) else panic("a row is drawn")
   ruler = scales.fit(page.heading_line, page.scale, labels_of(page))
+
+  // Blank rows are added too. If one were skipped, it could pass for rounding between two pages.
   for index in first..=last {
     printed = page.rows[index]
-    if printed.is_drawn() {
-      add_row(edit core, place(printed, index, ruler, key), printed.line)
-    }
-
-    // A blank row lies in the gap that begins where the core has got to.
-    reached = core.rows.last() else panic("the first drawn row has been added")
-    row_depths[index] = if printed.is_drawn() { reached.top.above } else { reached.bottom.above }
+    add_row(edit core, place(printed, index, ruler, key), printed.line)
+    row_depths[index] = core.rows[core.rows.size - 1].top.above
   }
 
   row_depths
@@ -97,6 +94,13 @@ fn place(printed: PrintedRow, index: Size, ruler: Ruler, key: Map<Text, Text>) -
   rock = key.get(printed.pattern) else printed.pattern
 
   // A pattern beside a missing mark is only the logger's guess at what was lost.
-  material: Material = if printed.is_missing { :missing } else { :rock(rock) }
+  material: Material = if printed.is_missing {
+    :missing
+  } else if printed.is_drawn() {
+    :rock(rock)
+  } else {
+    :not_logged
+  }
+
   Row { top, bottom, material, is_fractured: printed.is_fractured }
 }

@@ -1,4 +1,5 @@
 import ./problems { Problem }
+import ./specimens
 
 // Reads a log in which a line that's just # stands for the heading.
 fn read_lines(lines: [Str]) -> StripLog {
@@ -46,6 +47,19 @@ test "blank rows and skipped depth are gaps, but only between drawn rows" {
     (4000, 7000, :not_logged),
     (7000, 8000, :rock("SST")),
   ]
+}
+
+test "a blank row is a gap even if it covers no millimeter in full" {
+  log = read_lines([
+    "Scale: 4 mm per 3 rows",
+    "#",
+    "0    |SST |         |       |",
+    "     |    |         |       |",
+    "     |SST |         |       |",
+  ])
+
+  expect spans(log) == [(0, 1, :rock("SST")), (1, 2, :not_logged), (2, 4, :rock("SST"))]
+  expect specimens.propose(log.core, 1, 0).map(specimen => specimen.top) == [0, 3]
 }
 
 test "pages that overlap are refused" {
