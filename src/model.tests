@@ -1,8 +1,10 @@
-// Draws random logs, and compares what the command prints with a slow model. The model uses none of
-// the program's code: it keeps a sample for each sixth of a millimeter, which every scale here
-// fills.
+// Draws logs, and compares the report with a slow model. The model uses none of the program's code:
+// it lists, for each millimeter, the rows that touch it.
 import server/scenarios { run_command }
+import ./logs
 import ./main as command
+import ./reports
+import ./specimens
 
 table Mark     | pattern: Str | fracture: Str | missing: Str | material: Str {
   sand         | "::"         | " "           | " "          | "Sand"
@@ -12,43 +14,167 @@ table Mark     | pattern: Str | fracture: Str | missing: Str | material: Str {
   broken_shale | "--"         | "/"           | " "          | "--"
   lost         | "  "         | " "           | "X"          | "(missing core)"
   lost_sand    | "::"         | " "           | "X"          | "(missing core)"
+  broken_lost  | "  "         | "/"           | "X"          | "(missing core)"
   blank        | "  "         | " "           | " "          | "(not logged)"
 }
 
-table RowHeight  | sixths: Int | line: Str {
-  one            | 6           | "Scale: 1 mm per row"
-  halves         | 9           | "Scale: 3 mm per 2 rows"
-  thirds         | 20          | "Scale: 0.01 m per 3 rows"
-  five           | 30          | "Scale: 5 mm per row"
-  five_by_labels | 30          | ""
+// Exact depths are counted in ticks. Any number of rows that a page here has divides a millimeter.
+const millimeter = 840
+
+table RowHeight    | ticks: Int | line: Str {
+  one              | 840        | "Scale: 1 mm per row"
+  four_thirds      | 1120       | "Scale: 4 mm per 3 rows"
+  halves           | 1260       | "Scale: 3 mm per 2 rows"
+  thirds           | 2800       | "Scale: 0.01 m per 3 rows"
+  five             | 4200       | "Scale: 5 mm per row"
+  five_by_labels   | 4200       | ""
+  thirds_by_labels | 2800       | ""
 }
+
+// How far below the end of one page the next begins.
+table Skip     | ticks: Int {
+  nothing      | 0
+  a_third      | 280
+  a_half       | 420
+  one          | 840
+  five_thirds  | 1400
+  two          | 1680
+  four         | 3360
+  back_a_third | -280
+  back_one     | -840
+  back_two     | -1680
+}
+
+// What the logger writes for a depth that isn't a whole millimeter.
+type Rounding = to_nearest | down | up | no_label
 
 type Small = Int where 0 <= it <= 4
 type Marks = List<Mark> where it.size <= 8
-data Sheet { skip: Small, height: RowHeight, marks: Marks }
+data Sheet { skip: Skip, height: RowHeight, rounding: Rounding, unlabeled: Small, marks: Marks }
 type Sheets = List<Sheet> where it.size <= 4
 
+// `top` is where the row really was, which the log only shows by its label.
+data Line { top: Int, label: Int?, mark: Mark }
+data Drawing { height: RowHeight, lines: List<Line> }
+
+fn round_down(ticks: Int) -> Int { ticks.floor_div(millimeter) }
+fn round_up(ticks: Int) -> Int { ticks.ceil_div(millimeter) }
 fn in_meters(millimeters: Int) -> Text { "{millimeters / 1000}.{(millimeters % 1000).zero_pad(3)}" }
 
-// Returns the log's text, and its samples from the top of the hole to the last that's drawn.
-fn draw(sheets: [Sheet]) -> (Text, List<Mark>) {
-  var text = "Key: Sand = ::\nKey: Sand = ..\n", samples = List<Mark>()
+fn label_for(ticks: Int, rounding: Rounding) -> Int? {
+  match rounding {
+    :to_nearest => round_down(ticks + millimeter / 2)
+    :down => round_down(ticks)
+    :up => round_up(ticks)
+    :no_label => if ticks % millimeter == 0 { ticks / millimeter } else { none }
+  }
+}
+
+// Each page ends with a blank row, whose label gives the bottom of the row above.
+fn draw(sheets: [Sheet]) -> List<Drawing> {
+  var pages = List<Drawing>(), end = 0
   for sheet in sheets {
-    // A page starts on a whole millimeter. Joints that need rounding are in cores.tests.
-    if samples.size % 6 != 0 { samples.grow_to(samples.size.round_up(6) + 6, :blank) }
-    samples.grow_by(sheet.skip * 6, :blank)
-    text.add("{sheet.height.line}\nDepth|Rock|Fractures|Missing|Description\n")
-    for mark in sheet.marks + [Mark.blank] {
-      label = if samples.size % 6 == 0 { in_meters(samples.size / 6) } else { "     " }
-      text.add("{label}| {mark.pattern} |    {mark.fracture}    |   {mark.missing}   |\n")
-      samples.grow_by(sheet.height.sixths, mark)
+    start = max(0, end + sheet.skip.ticks)
+    var lines = List<Line>()
+    for row, mark in sheet.marks + [Mark.blank] {
+      end = start + row * sheet.height.ticks
+      is_labeled = row >= min(sheet.unlabeled, sheet.marks.size - 1)
+      label = if is_labeled { label_for(end, sheet.rounding) } else { none }
+      lines.push(Line { top: end, label, mark })
     }
 
-    samples.truncate(samples.size - sheet.height.sixths)
+    pages.push(Drawing { height: sheet.height, lines })
   }
 
-  samples.truncate((samples.find_last_where(mark => mark != :blank) else -1) + 1)
-  (text, samples)
+  pages
+}
+
+fn print(pages: [Drawing]) -> Text {
+  var text = "Key: Sand = ::\nKey: Sand = ..\n"
+  for page in pages {
+    text.add("{page.height.line}\nDepth|Rock|Fractures|Missing|Description\n")
+    for line in page.lines {
+      label = line.label.map(depth => in_meters(depth)) else "     "
+      mark = line.mark
+      text.add("{label}| {mark.pattern} |    {mark.fracture}    |   {mark.missing}   |\n")
+    }
+  }
+
+  text
+}
+
+// A row touches the millimeters from `top` up to `bottom`. From `next` on, the row below it does.
+data Touch { top: Int, next: Int, bottom: Int, mark: Mark }
+
+fn touch(top: Int, bottom: Int, mark: Mark) -> Touch {
+  Touch { top: round_down(top), next: round_down(bottom), bottom: round_up(bottom), mark }
+}
+
+// Returns the exact depth of each row's top, going by the labels alone, or none if they can't say.
+fn row_tops(page: Drawing) -> List<Int>? {
+  first = try page.lines.find_where(line => line.label is not none)
+  last = try page.lines.find_last_where(line => line.label is not none)
+  start = (try page.lines[first].label) * millimeter
+  var height = page.height.ticks
+  if page.height.line.is_empty() {
+    if first == last { return none }
+    height = ((try page.lines[last].label) * millimeter - start) / (last - first)
+  }
+
+  tops = List.filled_by(page.lines.size, row => start + (row - first) * height)
+  for row, line in page.lines {
+    if line.label is some(label) and (label * millimeter - tops[row]).abs() >= millimeter {
+      return none
+    }
+  }
+
+  tops
+}
+
+// Returns the marks that touch each millimeter, the lowest last, or none if the log is at fault. A
+// none among the marks is what lies outside the log.
+fn read_slowly(pages: [Drawing]) -> List<List<Mark?>>? {
+  var rows = List<Touch>(), log_top: Int? = none, end = 0
+  for page in pages {
+    first = page.lines.find_where(line => line.mark != :blank) else continue
+    last = try page.lines.find_last_where(line => line.mark != :blank)
+    tops = try row_tops(page)
+    start = tops[first]
+    if start < 0 { return none }
+
+    var added = List.filled_by(last + 1 - first, i => {
+      touch(tops[first + i], tops[first + i + 1], page.lines[first + i].mark)
+    })
+
+    if edit rows.last() is some(above) {
+      ends = [round_down(end), round_up(end)]
+      starts = [round_down(start), round_up(start)]
+      if ends.any(depth => starts.has(depth)) {
+        // They could be the same depth, so both rows touch all that lies between the roundings.
+        above.next = min(ends[0], starts[0])
+        above.bottom = max(ends[1], starts[1])
+        added[0].top = above.next
+        if above.next <= above.top { return none }
+      } else if end < start {
+        rows.push(touch(end, start, :blank))
+      } else {
+        return none
+      }
+    }
+
+    rows.append(added)
+    log_top = log_top else start
+    end = tops[last + 1]
+  }
+
+  var depths = List.filled(round_up(end), List<Mark?>())
+  for at in 0..round_up(try log_top) { depths[at].push(none) }
+  for row in rows {
+    for at in row.top..row.bottom { depths[at].push(row.mark) }
+  }
+
+  for at in round_down(end)..depths.size { depths[at].push(none) }
+  depths
 }
 
 // Prints a line for each run of millimeters that have the same name.
@@ -66,37 +192,31 @@ fn runs(names: [Text?]) -> List<Text> {
   lines
 }
 
-// A millimeter is listed as whatever its deepest sample shows.
-fn expected_intervals(samples: [Mark]) -> List<Text> {
-  first = samples.find_where(mark => mark != :blank) else panic("something is drawn")
-  var names = List<Text?>()
-  for at in 5..samples.size by 6 {
-    names.push(if at >= first { Text(samples[at].material) } else { none })
-  }
+// A millimeter is listed as whatever its lowest row shows.
+fn listed_as(marks: [Mark?]) -> Text? { marks[marks.size - 1].map(mark => Text(mark.material)) }
 
-  runs(names)
+fn expected_fractures(depths: [List<Mark?>]) -> List<Text> {
+  runs(depths.map(marks => {
+    is_fractured = marks.any(found => found is some(mark) and mark.fracture != " ")
+    if is_fractured { some(Text("")) } else { none }
+  }))
 }
 
-fn expected_fractures(samples: [Mark]) -> List<Text> {
-  var names = List<Text?>()
-  for part in samples.chunks(6) {
-    names.push(if part.any(mark => mark.fracture != " ") { Text("") } else { none })
-  }
-
-  runs(names)
-}
-
-fn fits(samples: [Mark], top: Int, length: Int) -> Bool {
-  (top + length) * 6 <= samples.size and samples[top * 6..(top + length) * 6].all(mark => {
-    mark is :sand | :other_sand | :shale and mark.material == samples[top * 6].material
+fn fits(depths: [List<Mark?>], top: Int, length: Int) -> Bool {
+  rock = listed_as(depths[top]) else return false
+  top + length <= depths.size and depths[top..top + length].all(marks => {
+    marks.all(
+      found => found is some(mark)
+        and mark is :sand | :other_sand | :shale
+        and mark.material == rock
+    )
   })
 }
 
-fn expected_specimens(samples: [Mark], length: Int, kerf: Int) -> List<Text> {
+fn expected_specimens(depths: [List<Mark?>], length: Int, kerf: Int) -> List<Text> {
   var lines = List<Text>(), top = 0
-  while top * 6 < samples.size {
-    if fits(samples, top, length) {
-      rock = samples[top * 6].material
+  while top < depths.size {
+    if fits(depths, top, length) and listed_as(depths[top]) is some(rock) {
       lines.push("{lines.size + 1} {in_meters(top)} {in_meters(top + length)} {rock}")
       top += length + kerf
     } else {
@@ -108,11 +228,11 @@ fn expected_specimens(samples: [Mark], length: Int, kerf: Int) -> List<Text> {
 }
 
 // The most that any plan could give, found by trying each depth both with a specimen and without.
-fn most_specimens(samples: [Mark], length: Int, kerf: Int) -> Int {
-  var most_from = List.filled(samples.size / 6 + kerf + 1, 0)
-  for top in reverse 0..samples.size / 6 {
+fn most_specimens(depths: [List<Mark?>], length: Int, kerf: Int) -> Int {
+  var most_from = List.filled(depths.size + kerf + 1, 0)
+  for top in reverse 0..depths.size {
     most_from[top] = most_from[top + 1]
-    if fits(samples, top, length) {
+    if fits(depths, top, length) {
       most_from[top] = max(most_from[top], 1 + most_from[top + length + kerf])
     }
   }
@@ -126,22 +246,95 @@ fn body(section: Str) -> List<Text> {
   lines[min(2, lines.size)..].map(line => line.words().list().join(" "))
 }
 
+// `report` is none if the program refused the log.
+fn expect_model_agrees(pages: [Drawing], length: Int, kerf: Int, report: Text?) {
+  expected = read_slowly(pages)
+  expect (report is none) == (expected is none)
+  depths = expected else return
+  [intervals, fractures, plan] =
+    (report else "").split_text("\n\n").list() else panic("a report has three sections")
+  expect body(intervals) == runs(depths.map(marks => listed_as(marks)))
+  expect body(fractures) == expected_fractures(depths)
+  expect body(plan) == expected_specimens(depths, length, kerf)
+  expect body(plan).size == most_specimens(depths, length, kerf)
+}
+
 test "the report matches the model" (sheets: Sheets, size: Small, kerf: Small) with scenarios {
-  (text, samples) = draw(sheets)
+  pages = draw(sheets)
   length = 2 * size + 1
   scenarios.run(command.main, autostart: false, () => {
-    result = run_command("--length {length} --kerf {kerf}", input: text)
-    if samples.is_empty() {
-      expect result.exit_code == 1
-      return
-    }
-
-    expect result.exit_code == 0 and result.stderr == ""
-    [intervals, fractures, specimens] =
-      result.stdout.split_text("\n\n").list() else panic("a report has three sections")
-    expect body(intervals) == expected_intervals(samples)
-    expect body(fractures) == expected_fractures(samples)
-    expect body(specimens) == expected_specimens(samples, length, kerf)
-    expect body(specimens).size == most_specimens(samples, length, kerf)
+    result = run_command("--length {length} --kerf {kerf}", input: print(pages))
+    is_refused = result.exit_code == 1 and result.stdout == ""
+    expect is_refused or (result.exit_code == 0 and result.stderr == "")
+    expect_model_agrees(pages, length, kerf, if is_refused { none } else { result.stdout })
   })
+}
+
+fn report_of(pages: [Drawing], length: Int, kerf: Int) -> Text? {
+  log = logs.read(print(pages)) catch _ { return none }
+  "{reports.listing(log)}\n{reports.cutting_plan(log, length, kerf)}"
+}
+
+// Without the simulated machine, there's time for many more logs.
+test "so does the report of many more logs" (sheets: Sheets, size: Small, kerf: Small) {
+  pages = draw(sheets)
+  expect_model_agrees(pages, size + 1, kerf, report_of(pages, size + 1, kerf))
+}
+
+// Random logs would only sample these. The upper page's first label is rounded unless it starts at
+// 4 mm, and the lower page's is on its first row or its second. Specimens of 1 mm show which
+// millimeters are sound.
+test "every kind of joint matches the model" {
+  upper_height = each(RowHeight.all)
+  lower_height = each(RowHeight.all)
+  for rounding in Rounding.all {
+    for start in [Skip.four, :five_thirds] {
+      for skip in Skip.all {
+        for unlabeled, (above, below) in [(Mark.broken_sand, Mark.shale), (:sand, :broken_shale)] {
+          upper = Sheet {
+            skip: start,
+            height: upper_height,
+            rounding,
+            unlabeled: 0,
+            marks: [:sand, above],
+          }
+
+          lower = Sheet { skip, height: lower_height, rounding, unlabeled, marks: [below, :shale] }
+          pages = draw([upper, lower])
+          expect_model_agrees(pages, 1, 0, report_of(pages, 1, 0))
+        }
+      }
+    }
+  }
+}
+
+type Labeling = Rounding where it is not :no_label
+type Stated = RowHeight where it is :thirds | :five
+
+// The model goes by the labels, as the program has to. This goes by where the rows really were.
+test "rounded labels open no gap between pages, and mislead the saw by under a millimeter" (
+  sheets: List<(Stated, Small, Mark, Marks)>,
+  rounding: Labeling,
+) {
+  var meeting = List<Sheet>()
+  for (height, unlabeled, first, rest) in sheets.first_items(4) {
+    skip: Skip = if meeting.is_empty() { :five_thirds } else { :nothing }
+    marks = ([first] + rest).first_items(8).map(mark => if mark == :blank { :sand } else { mark })
+    meeting.push(Sheet { skip, height, rounding, unlabeled, marks })
+  }
+
+  if meeting.is_empty() { return }
+  pages = draw(meeting)
+  log = logs.read(print(pages))
+  expect not log.intervals.any(interval => interval.material is :not_logged)
+  for specimen in specimens.propose(log.core, 2, 0) {
+    for page in pages {
+      for line in page.lines.filter(line => line.mark != :blank) {
+        overlap = min(specimen.bottom * millimeter, line.top + page.height.ticks)
+          - max(specimen.top * millimeter, line.top)
+        is_sound = line.mark.material == specimen.rock and line.mark.fracture == " "
+        expect is_sound or overlap < millimeter
+      }
+    }
+  }
 }
