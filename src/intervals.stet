@@ -5,7 +5,7 @@ import ./depths { Depth }
 // A layer or a gap. It includes its top, but not its bottom.
 pub data Interval { top: Depth, bottom: Depth, material: Material } where top < bottom
 
-pub data FractureZone { top: Depth, bottom: Depth }
+pub data FractureZone { top: Depth, bottom: Depth } where top < bottom
 
 spec fn is_within(row: Row, interval: Interval) -> Bool {
   interval.top <= row.top.above and row.bottom.above <= interval.bottom
@@ -58,11 +58,52 @@ pub fn layers_and_gaps(core: Core) -> List<Interval> {
   intervals
 }
 
+// Whether a fractured row touches any part of the millimeter that begins at `depth`.
+spec fn is_fractured_at(rows: [Row], depth: Int) -> Bool {
+  any row in rows {
+    row.is_fractured and row.top.above <= depth < row.bottom.below
+  }
+}
+
 // Lists the depths that fracture marks rule out, which take in every millimeter that a marked row
 // touches.
 pub fn fracture_zones(core: Core) -> List<FractureZone> {
+  // Every fractured row is listed in full, and nothing else is.
+  claim every row in core.rows {
+    if row.is_fractured {
+      any zone in result {
+        zone.top <= row.top.above and row.bottom.below <= zone.bottom
+      }
+    }
+  }
+
+  claim every zone in result {
+    every depth in zone.top..zone.bottom { is_fractured_at(core.rows, depth) }
+  }
+
+  // The zones go down the hole, and no two meet.
+  claim every i in 1..result.size { result[i - 1].bottom < result[i].top }
+
   var zones = List<FractureZone>()
-  for row in core.rows {
+  for at, row in core.rows {
+    invariant if zones.last() is some(last) {
+      at > 0
+        and last.top <= core.rows[at - 1].bottom.above
+        and last.bottom <= core.rows[at - 1].bottom.below
+    }
+
+    invariant every done in core.rows[..at] {
+      if done.is_fractured {
+        any zone in zones {
+          zone.top <= done.top.above and done.bottom.below <= zone.bottom
+        }
+      }
+    }
+
+    invariant every zone in zones {
+      every depth in zone.top..zone.bottom { is_fractured_at(core.rows, depth) }
+    }
+
     if not row.is_fractured { continue }
     if edit zones.last() is some(last) and last.bottom >= row.top.above {
       last.bottom = row.bottom.below
