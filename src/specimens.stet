@@ -17,34 +17,116 @@ spec fn is_sound(core: Core, piece: Piece) -> Bool {
     }
 }
 
-// Cuts specimens from the top down, which gives as many as any plan can. `kerf` is the width of
-// the saw's cut, which has to fit between each specimen and the next.
+// Whether these go down the hole, with room for the saw between any two.
+spec fn is_spaced(specimens: [Piece], kerf: Int) -> Bool {
+  every lower in 0..specimens.size {
+    every upper in 0..lower { specimens[upper].bottom + kerf <= specimens[lower].top }
+  }
+}
+
+// Whether these are sound specimens of one length, which could all be cut.
+spec fn is_plan(core: Core, plan: [Piece], length: Int, kerf: Int) -> Bool {
+  (every specimen in plan {
+    is_sound(core, specimen) and specimen.bottom - specimen.top == length
+  }) and is_spaced(plan, kerf)
+}
+
+// Whether a specimen that began at `depth` would begin in one of these, or in the cut below it.
+spec fn is_taken(specimens: [Piece], kerf: Int, depth: Int) -> Bool {
+  any specimen in specimens { specimen.top <= depth < specimen.bottom + kerf }
+}
+
+// Cuts specimens from the top down. `kerf` is the width of the saw's cut, which has to fit between
+// each specimen and the next.
 pub fn propose(core: Core, length: Length, kerf: Depth) -> List<Piece> {
   claim every specimen in result { is_sound(core, specimen) }
   claim every specimen in result { specimen.bottom - specimen.top == length }
-  claim every i in 1..result.size { result[i - 1].bottom + kerf <= result[i].top }
+  claim is_spaced(result, kerf)
 
+  // No other way of cutting the core gives more specimens.
+  claim every plan: List<Piece> {
+    if is_plan(core, plan, length, kerf) { plan.size <= result.size }
+  }
+
+  pieces = unbroken_pieces(core)
   var specimens = List<Piece>()
-  for piece in unbroken_pieces(core) {
+  for at, piece in pieces {
+    invariant is_plan(core, specimens, length, kerf)
+    invariant if specimens.last() is some(last) { at > 0 and last.top <= pieces[at - 1].bottom }
+    invariant every done in pieces[..at] {
+      every depth in done.top..done.bottom - length + 1 { is_taken(specimens, kerf, depth) }
+    }
+
     var top: Int = piece.top
     if specimens.last() is some(previous) { top = max(top, previous.bottom + kerf) }
     while top + length <= piece.bottom {
+      invariant is_plan(core, specimens, length, kerf) and piece.top <= top
+      invariant if specimens.last() is some(last) {
+        last.top <= piece.bottom and last.bottom + kerf <= top
+      }
+
+      invariant every done in pieces[..at] {
+        every depth in done.top..done.bottom - length + 1 { is_taken(specimens, kerf, depth) }
+      }
+
+      invariant every depth in piece.top..top { is_taken(specimens, kerf, depth) }
+
       specimens.push(Piece { top, bottom: top + length, rock: piece.rock })
       top += length + kerf
     }
   }
 
+  prove every plan: List<Piece> {
+    if is_plan(core, plan, length, kerf) { plan.size <= specimens.size }
+  } by {
+    prove every other in plan { is_taken(specimens, kerf, other.top) }
+    keeps_ahead(specimens, plan, length, kerf, plan.size)
+  }
+
   specimens
+}
+
+// Two of a plan's specimens can't begin in the same one of ours, so its nth begins no higher than
+// our nth.
+proof fn keeps_ahead(ours: [Piece], plan: [Piece], length: Int, kerf: Int, count: Int) {
+  require 0 <= count <= plan.size, kerf >= 0
+  require every specimen in ours { specimen.bottom - specimen.top == length }
+  require every other in plan {
+    other.bottom - other.top == length and is_taken(ours, kerf, other.top)
+  }
+
+  require is_spaced(ours, kerf), is_spaced(plan, kerf)
+  claim count <= ours.size
+  claim if count > 0 { ours[count - 1].top <= plan[count - 1].top }
+
+  if count > 0 { keeps_ahead(ours, plan, length, kerf, count - 1) }
 }
 
 // Lists the longest sound pieces, from the top down.
 fn unbroken_pieces(core: Core) -> List<Piece> {
   claim every piece in result { is_sound(core, piece) }
+  claim every i in 1..result.size { result[i - 1].bottom <= result[i].top }
+  claim every other: Piece {
+    if is_sound(core, other) {
+      any piece in result { piece.top <= other.top and other.bottom <= piece.bottom }
+    }
+  }
 
   proof cores.rows_descend(core, core.rows.size)
   var pieces = List<Piece>(), first = 0
   while first < core.rows.size {
     invariant every piece in pieces { is_sound(core, piece) }
+    invariant 0 <= first <= core.rows.size
+    invariant if pieces.last() is some(last) {
+      first > 0 and last.bottom <= core.rows[first - 1].bottom.above
+    }
+
+    invariant if 0 < first < core.rows.size { not is_alike(core.rows[first - 1], core.rows[first]) }
+    invariant every other: Piece {
+      if first > 0 and is_sound(core, other) and other.top < core.rows[first - 1].bottom.above {
+        any piece in pieces { piece.top <= other.top and other.bottom <= piece.bottom }
+      }
+    }
 
     end = end_of_run(core.rows, first)
 
@@ -68,6 +150,7 @@ fn end_of_run(rows: [Row], first: Size) -> Size {
   require first < rows.size
   claim first < result <= rows.size
   claim every i in first..result { is_alike(rows[i], rows[first]) }
+  claim result == rows.size or not is_alike(rows[result], rows[first])
 
   var end = first + 1
   while end < rows.size and is_alike(rows[end], rows[first]) { end += 1 }
