@@ -22,6 +22,17 @@ spec fn preserves(kept: Row, row: Row) -> Bool {
     and row.bottom.below <= kept.bottom.below
 }
 
+// Whether two edges could be the same depth, rounded differently.
+pub spec fn could_meet(a: Edge, b: Edge) -> Bool { a.above <= b.below and b.above <= a.below }
+
+// Whether `joint` spans both edges, and nothing more.
+pub spec fn is_joint(joint: Edge, a: Edge, b: Edge) -> Bool {
+  joint.above == min(a.above, b.above) and joint.below == max(a.below, b.below)
+}
+
+// Whether the row says no more than that its depth wasn't logged.
+pub spec fn is_filler(row: Row) -> Bool { row.material is :not_logged and not row.is_fractured }
+
 // Adds a row at the bottom. Any depth that it skips becomes a row that's not logged.
 pub fn Core.add(edit self, row: Row) {
   claim if succeeds {
@@ -29,6 +40,34 @@ pub fn Core.add(edit self, row: Row) {
   }
 
   claim every i, earlier in old @rows { i < @rows.size and preserves(@rows[i], earlier) }
+
+  // Skipped depth gets one row, which is only ever "not logged". Otherwise no row is made up, and
+  // the only edge that moves is the one between this row and the last.
+  spec count = old @rows.size
+  claim if count == 0 { succeeds and @rows == [row] }
+  claim if succeeds and count > 0 {
+    spec above = (old @rows)[count - 1]
+    if could_meet(above.bottom, row.top) {
+      @rows.size == count + 1
+        and is_joint(@rows[count].top, above.bottom, row.top)
+        and @rows[count - 1].top == above.top
+    } else {
+      @rows.size == count + 2
+        and is_filler(@rows[count])
+        and @rows[count - 1] == above
+        and @rows[count + 1] == row
+    }
+  }
+
+  claim if succeeds { @rows[@rows.size - 1].bottom == row.bottom }
+  claim every i in 0..count - 1 { @rows[i] == (old @rows)[i] }
+
+  // A row that goes back up the hole is refused, and one that starts at or below the end isn't.
+  claim if (old @rows).last() is some(above) and row.top.below < above.bottom.above { fails }
+  claim if (old @rows).last() is some(above)
+      and (above.bottom == row.top or above.bottom.below < row.top.above) {
+    succeeds
+  }
 
   previous = copy @rows.last() else return @rows.push(row)
   if previous.bottom.below < row.top.above {
