@@ -2,6 +2,10 @@
 import ./cores { Core, Material, Row }
 import ./depths { Depth, meters }
 import ./descriptions { Cell }
+import ./drawings {
+  first_label, has_marks_of, is_top_of, label_at, labels_agree, last_label, rounded_down,
+  rounded_up,
+}
 import ./intervals { Interval }
 import ./links { Link }
 import ./pages { Page, PrintedRow }
@@ -38,12 +42,11 @@ fn add_page(edit core: Core, page: Page, key: Map<Text, Text>) -> List<Depth?> {
   // A page that only finishes a description needs no scale.
   first = page.rows.find_where(row => row.is_drawn()) else return row_depths
   last = page.rows.find_last_where(row => row.is_drawn()) else panic("a row is drawn")
-  ruler = scales.fit(page.heading_line, page.scale, labels_of(page))
+  ruler = ruler_of(page)
 
   // Blank rows are added too. If one were skipped, it could pass for rounding between two pages.
   for index in first..=last {
-    printed = page.rows[index]
-    add_row(edit core, place(printed, index, ruler, key), printed.line)
+    add_row(edit core, place(page, index, ruler, key), page.rows[index].line)
     row_depths[index] = core.rows[core.rows.size - 1].top.above
   }
 
@@ -78,16 +81,84 @@ fn description_cells(page: Page, row_depths: [Depth?], follows_skipped_depth: Bo
   cells
 }
 
+spec fn is_ruler_of(ruler: Ruler, page: Page) -> Bool {
+  ruler.anchor.row == first_label(page)
+    and ruler.anchor.depth == label_at(page, first_label(page))
+    and ruler.scale.millimeters == drawings.scale_millimeters(page)
+    and ruler.scale.rows == drawings.scale_rows(page)
+}
+
+// The ruler and the claims round a row's exact depth in the same way.
+proof fn rounds_alike(ruler: Ruler, page: Page, index: Int) {
+  require is_ruler_of(ruler, page)
+
+  spec exact = scales.scaled_top(ruler, index)
+  spec rows = ruler.scale.rows
+  claim rounded_down(page, index) * rows <= exact < (rounded_down(page, index) + 1) * rows
+  claim (rounded_up(page, index) - 1) * rows < exact <= rounded_up(page, index) * rows
+}
+
+fn ruler_of(page: Page) -> Ruler {
+  claim if succeeds { is_ruler_of(result, page) and labels_agree(page) }
+
+  labels = labels_of(page)
+  ruler = scales.fit(page.heading_line, page.scale, labels)
+  prove is_ruler_of(ruler, page)
+  prove every label in labels {
+    rounded_down(page, label.row) <= label.depth <= rounded_up(page, label.row)
+  } by {
+    rounds_alike(ruler, page, label.row)
+  }
+
+  ruler
+}
+
 fn labels_of(page: Page) -> List<Label> {
+  claim every index, printed in page.rows {
+    if printed.label is some(depth) {
+      any label in result { label.row == index and label.depth == depth }
+    }
+  }
+
+  claim every label in result {
+    label.row < page.rows.size and page.rows[label.row].label == label.depth
+  }
+
+  claim if result.size > 0 {
+    result[0].row == first_label(page) and result[result.size - 1].row == last_label(page)
+  }
+
   var labels = List<Label>()
   for row, printed in page.rows {
+    invariant every index in 0..row {
+      if page.rows[index].label is some(depth) {
+        any label in labels { label.row == index and label.depth == depth }
+      }
+    }
+
+    invariant every label in labels {
+      label.row < row and page.rows[label.row].label == label.depth
+    }
+
+    invariant every label in labels { labels[0].row <= label.row <= labels[labels.size - 1].row }
+
     if printed.label is some(depth) { labels.push(Label { line: printed.line, row, depth }) }
   }
 
   labels
 }
 
-fn place(printed: PrintedRow, index: Size, ruler: Ruler, key: Map<Text, Text>) -> Row {
+fn place(page: Page, index: Size, ruler: Ruler, key: Map<Text, Text>) -> Row {
+  require index < page.rows.size
+  proved require is_ruler_of(ruler, page)
+  claim if succeeds { has_marks_of(result, page.rows[index], key) }
+  claim if succeeds {
+    is_top_of(result.top, page, index) and is_top_of(result.bottom, page, index + 1)
+  }
+
+  proof rounds_alike(ruler, page, index)
+  proof rounds_alike(ruler, page, index + 1)
+  printed = page.rows[index]
   top = ruler.top_of(index) else fail scales.out_of_range(printed.line)
   bottom = ruler.top_of(index + 1) else fail scales.out_of_range(printed.line)
 

@@ -38,6 +38,11 @@ pub fn fit(heading_line: Int, stated: Scale?, labels: [Label]) -> Ruler {
   }
 
   claim if succeeds and stated is some(scale) { result.scale == scale }
+  claim if succeeds { labels.size > 0 and result.anchor == labels[0] }
+  claim if succeeds and stated is none {
+    result.scale.millimeters == labels[labels.size - 1].depth - labels[0].depth
+      and result.scale.rows == labels[labels.size - 1].row - labels[0].row
+  }
 
   anchor = labels.first() else fail problems.at(heading_line, "this page has no depth on any row")
   ruler = Ruler { anchor, scale: stated else infer(anchor, labels[labels.size - 1]) }
@@ -69,12 +74,12 @@ fn infer(first: Label, last: Label) -> Scale {
 }
 
 // The exact depth of a row's top, multiplied by the scale's rows to make it whole.
-spec fn scaled_top(ruler: Ruler, row: Int) -> Int {
+pub spec fn scaled_top(ruler: Ruler, row: Int) -> Int {
   ruler.anchor.depth * ruler.scale.rows + (row - ruler.anchor.row) * ruler.scale.millimeters
 }
 
 // Whether the label is less than a millimeter from where the ruler puts its row.
-spec fn agrees(ruler: Ruler, label: Label) -> Bool {
+pub spec fn agrees(ruler: Ruler, label: Label) -> Bool {
   (label.depth - 1) * ruler.scale.rows < scaled_top(ruler, label.row)
     and scaled_top(ruler, label.row) < (label.depth + 1) * ruler.scale.rows
 }
