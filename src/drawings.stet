@@ -43,6 +43,9 @@ pub spec fn rounded_down(page: Page, index: Int) -> Int {
 
 pub spec fn rounded_up(page: Page, index: Int) -> Int {
   opaque
+
+  claim rounded_down(page, index) <= result <= rounded_down(page, index) + 1
+
   offset = (index - first_label(page)) * scale_millimeters(page)
   label_at(page, first_label(page)) + offset.ceil_div(max(scale_rows(page), 1))
 }
@@ -72,4 +75,61 @@ pub spec fn has_marks_of(row: Row, printed: PrintedRow, key: Map<Text, Text>) ->
       and not printed.is_missing
       and name == (key.get(printed.pattern) else printed.pattern)
   }
+}
+
+// Whether `edge` is the top of the row at `index`. At either end of the drawing, it may also take
+// in a millimeter more each way, for the joint with another page.
+pub spec fn is_edge_of(edge: Edge, page: Page, index: Int) -> Bool {
+  slack = if index == start_of(page) or index == end_of(page) { 1 } else { 0 }
+  rounded_down(page, index) - slack <= edge.above <= rounded_down(page, index)
+    and rounded_up(page, index) <= edge.below <= rounded_up(page, index) + slack
+}
+
+// Whether a row of the core is the one at `index` in this page's drawing.
+pub spec fn shows(row: Row, page: Page, index: Int, key: Map<Text, Text>) -> Bool {
+  0 <= start_of(page) <= index < end_of(page) <= page.rows.size
+    and has_marks_of(row, page.rows[index], key)
+    and is_edge_of(row.top, page, index)
+    and is_edge_of(row.bottom, page, index + 1)
+}
+
+pub spec fn is_drawn(page: Page) -> Bool { start_of(page) < end_of(page) }
+
+// Whether the last of `after` are this page's rows as far as `end`, and the rest are `before`, with
+// a joint or a gap between them.
+pub spec fn is_stacked(
+  before: [Row],
+  after: [Row],
+  page: Page,
+  end: Int,
+  key: Map<Text, Text>,
+) -> Bool {
+  start = start_of(page)
+  base = after.size - (end - start)
+  start < end
+    and before.size <= base
+    and (every i in base..after.size { shows(after[i], page, start + i - base, key) })
+    and is_top_of(after[after.size - 1].bottom, page, end)
+    and (every i in 0..before.size - 1 { after[i] == before[i] })
+    and if before.size == 0 {
+      base == 0 and is_top_of(after[0].top, page, start)
+    } else {
+      above = before[before.size - 1]
+      kept = after[before.size - 1]
+      if above.bottom.below < rounded_down(page, start) {
+        base == before.size + 1
+          and kept == above
+          and cores.is_filler(after[base - 1])
+          and is_top_of(after[base].top, page, start)
+      } else {
+        base == before.size
+          and above.bottom.above <= rounded_up(page, start)
+          and kept.top == above.top
+          and kept.material == above.material
+          and kept.is_fractured == above.is_fractured
+          and kept.bottom == after[base].top
+          and kept.bottom.above == min(above.bottom.above, rounded_down(page, start))
+          and kept.bottom.below == max(above.bottom.below, rounded_up(page, start))
+      }
+    }
 }

@@ -3,8 +3,8 @@ import ./cores { Core, Material, Row }
 import ./depths { Depth, meters }
 import ./descriptions { Cell }
 import ./drawings {
-  first_label, has_marks_of, is_top_of, label_at, labels_agree, last_label, rounded_down,
-  rounded_up,
+  end_of, first_label, has_marks_of, is_stacked, start_of, is_top_of, label_at, labels_agree,
+  last_label, rounded_down, rounded_up,
 }
 import ./intervals { Interval }
 import ./links { Link }
@@ -36,6 +36,14 @@ pub fn read(text: Str) -> StripLog {
 
 // Returns the depth of each of the page's rows, or none for those above or below all that it draws.
 fn add_page(edit core: Core, page: Page, key: Map<Text, Text>) -> List<Depth?> {
+  // The core's last edge isn't a joint yet, so it's no wider than rounding makes it.
+  proved require if core.rows.last() is some(last) { last.bottom.below <= last.bottom.above + 1 }
+
+  claim if succeeds and not drawings.is_drawn(page) { core.rows == old core.rows }
+  claim if succeeds and drawings.is_drawn(page) {
+    labels_agree(page) and is_stacked(old core.rows, core.rows, page, end_of(page), key)
+  }
+
   var row_depths = List<Depth?>()
   row_depths.grow_to(page.rows.size, none)
 
@@ -45,7 +53,14 @@ fn add_page(edit core: Core, page: Page, key: Map<Text, Text>) -> List<Depth?> {
   ruler = ruler_of(page)
 
   // Blank rows are added too. If one were skipped, it could pass for rounding between two pages.
-  for index in first..=last {
+  prove first == start_of(page) and last + 1 == end_of(page)
+  for index in first..last + 1 {
+    invariant if index == first {
+      core.rows == old core.rows
+    } else {
+      is_stacked(old core.rows, core.rows, page, index, key)
+    }
+
     add_row(edit core, place(page, index, ruler, key), page.rows[index].line)
     row_depths[index] = core.rows[core.rows.size - 1].top.above
   }
