@@ -133,3 +133,9 @@ pub spec fn is_stacked(
       }
     }
 }
+
+// A row covers at least a millimeter, so rounding can't put two edges out of order.
+pub proof fn descends(page: Page, upper: Int, lower: Int) {
+  require labels_agree(page)
+  claim if upper < lower { rounded_up(page, upper) <= rounded_down(page, lower) }
+}

@@ -3,23 +3,35 @@ import ./cores { Core, Material, Row }
 import ./depths { Depth, meters }
 import ./descriptions { Cell }
 import ./drawings {
-  end_of, first_label, has_marks_of, is_stacked, start_of, is_top_of, label_at, labels_agree,
-  last_label, rounded_down, rounded_up,
+  end_of, first_label, has_marks_of, is_stacked, is_top_of, label_at, labels_agree, last_label,
+  rounded_down, rounded_up, start_of,
 }
 import ./intervals { Interval }
 import ./links { Link }
 import ./pages { Page, PrintedRow }
 import ./problems
+import ./readings { is_reading }
 import ./scales { Label, Ruler }
 
 pub data StripLog { core: Core, intervals: List<Interval>, links: List<Link> }
 
 pub fn read(text: Str) -> StripLog {
+  // The core holds what the pages draw, and nothing else.
+  claim if succeeds and pages.parse(text) returns parsed {
+    is_reading(result.core.rows, parsed.pages, parsed.key)
+  }
+
+  claim if succeeds { result.intervals == intervals.layers_and_gaps(result.core) }
+
   document = pages.parse(text)
   var core = Core.new(), cells = List<Cell>()
-  for page in document.pages {
+  for number, page in document.pages {
+    invariant is_reading(core.rows, document.pages[..number], document.key)
+
+    spec before = core.rows
     first_row = core.rows.size
     row_depths = add_page(edit core, page, document.key)
+    proof readings.one_more_page(before, core.rows, document.pages, number, document.key)
     follows_skipped_depth = core.rows.get(first_row)?.material is some(:not_logged)
     cells.append(description_cells(page, row_depths, follows_skipped_depth))
   }
