@@ -104,3 +104,12 @@ pub proof fn rows_descend(core: Core, count: Int) {
 
   if count > 0 { rows_descend(core, count - 1) }
 }
+
+// Each depth that the first `count` rows span is in one of them.
+pub proof fn rows_cover(core: Core, count: Int, depth: Int) {
+  require 0 < count <= core.rows.size
+  require core.rows[0].top.above <= depth < core.rows[count - 1].bottom.above
+  claim any row in core.rows { row.top.above <= depth < row.bottom.above }
+
+  if depth < core.rows[count - 1].top.above { rows_cover(core, count - 1, depth) }
+}

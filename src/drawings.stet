@@ -1,6 +1,6 @@
 // What a page's rows say, for the claims that tie the core to them. Nothing here is built, and it
 // calls none of the code that it checks.
-import ./cores { Row }
+import ./cores { Material, Row }
 import ./depths { Edge }
 import ./pages { Page, PrintedRow }
 
@@ -66,15 +66,19 @@ pub spec fn is_top_of(edge: Edge, page: Page, index: Int) -> Bool {
   edge.above == rounded_down(page, index) and edge.below == rounded_up(page, index)
 }
 
-// Whether the row has the printed row's rock, by the key, and its marks.
-pub spec fn has_marks_of(row: Row, printed: PrintedRow, key: Map<Text, Text>) -> Bool {
-  row.is_fractured == printed.is_fractured and match row.material {
+pub spec fn is_material_of(material: Material, printed: PrintedRow, key: Map<Text, Text>) -> Bool {
+  match material {
     :missing => printed.is_missing
     :not_logged => not has_core(printed)
     :rock(name) => has_core(printed)
       and not printed.is_missing
       and name == (key.get(printed.pattern) else printed.pattern)
   }
+}
+
+// Whether the row has the printed row's rock, by the key, and its marks.
+pub spec fn has_marks_of(row: Row, printed: PrintedRow, key: Map<Text, Text>) -> Bool {
+  row.is_fractured == printed.is_fractured and is_material_of(row.material, printed, key)
 }
 
 // Whether `edge` is the top of the row at `index`. At either end of the drawing, it may also take

@@ -11,6 +11,7 @@ pub data Document {
 
 pub data Page { heading_line: Int, scale: Scale?, rows: List<PrintedRow> = [] }
 
+// A fracture is only ever on a drawn row, so none can lie above or below a page's drawing.
 pub data PrintedRow {
   line: Int,
   label: Depth?,
@@ -18,7 +19,7 @@ pub data PrintedRow {
   is_fractured: Bool,
   is_missing: Bool,
   description: Text,
-}
+} where not is_fractured or is_missing or not pattern.is_empty()
 
 // A row with nothing drawn in it may still hold a label, or the end of a description.
 pub fn PrintedRow.is_drawn(self) -> Bool { @is_missing or not @pattern.is_empty() }
@@ -153,18 +154,11 @@ fn parse_row(line: Int, text: Str, bars: [Int]) -> PrintedRow {
     fail problems.at(line, "expected a depth in meters, to the millimeter at most, such as 12.35")
   }
 
-  row = PrintedRow {
-    line,
-    label,
-    pattern,
-    is_fractured: not fractures.is_empty(),
-    is_missing: not missing.is_empty(),
-    description,
-  }
-
-  if row.is_fractured and not row.is_drawn() {
+  is_fractured = not fractures.is_empty()
+  is_missing = not missing.is_empty()
+  if is_fractured and not is_missing and pattern.is_empty() {
     fail problems.at(line, "this row has a fracture, but no rock and no missing core")
   }
 
-  row
+  PrintedRow { line, label, pattern, is_fractured, is_missing, description }
 }

@@ -1,0 +1,116 @@
+// The rules that a user relies on, stated from the log's text to the lists that are printed. They
+// don't mention the core, so they hold across each step between the two.
+import ./cores
+import ./depths { Depth, Length }
+import ./drawings { end_of, rounded_down, rounded_up, start_of }
+import ./intervals { FractureZone, Interval }
+import ./logs
+import ./pages { Document, Page }
+import ./readings { is_reached }
+import ./specimens { Piece }
+
+// Whether the row at `index` covers any of the depth from `top` to `bottom`, however little.
+spec fn touches(page: Page, index: Int, top: Int, bottom: Int) -> Bool {
+  rounded_down(page, index) < bottom and top < rounded_up(page, index + 1)
+}
+
+// Whether each row beside the specimen shows its rock, with no fracture and no missing mark, and
+// none of it is in depth that the pages skip.
+spec fn is_drawn_sound(document: Document, specimen: Piece) -> Bool {
+  (every depth in specimen.top..specimen.bottom { is_reached(document.pages, depth) })
+    and every page in document.pages {
+      every index, printed in page.rows {
+        if start_of(page) <= index < end_of(page)
+            and touches(page, index, specimen.top, specimen.bottom) {
+          printed.pattern.size > 0
+            and not printed.is_fractured
+            and not printed.is_missing
+            and specimen.rock == (document.key.get(printed.pattern) else printed.pattern)
+        }
+      }
+    }
+}
+
+pub proof fn specimens_are_sound(text: Str, length: Length, kerf: Depth) {
+  claim if pages.parse(text) returns document
+      and logs.read(text) returns log
+      and specimens.propose(log.core, length, kerf) returns plan {
+    every specimen in plan { is_drawn_sound(document, specimen) }
+  }
+
+  if pages.parse(text) returns document
+      and logs.read(text) returns log
+      and specimens.propose(log.core, length, kerf) returns plan {
+    prove every specimen in plan {
+      every depth in specimen.top..specimen.bottom { is_reached(document.pages, depth) }
+    } by {
+      cores.rows_cover(log.core, log.core.rows.size, depth)
+    }
+  }
+}
+
+// Whether each fracture mark's whole row is in a zone.
+spec fn lists_each_fracture(document: Document, zones: [FractureZone]) -> Bool {
+  every page in document.pages {
+    every index, printed in page.rows {
+      if printed.is_fractured {
+        any zone in zones {
+          zone.top <= rounded_down(page, index) and rounded_up(page, index + 1) <= zone.bottom
+        }
+      }
+    }
+  }
+}
+
+// Whether a fracture mark's row touches this millimeter, or one beside it, as it may at a joint.
+spec fn is_near_a_fracture(document: Document, depth: Int) -> Bool {
+  any page in document.pages {
+    any index, printed in page.rows {
+      printed.is_fractured and touches(page, index, depth - 1, depth + 2)
+    }
+  }
+}
+
+pub proof fn fractures_are_listed(text: Str) {
+  claim if pages.parse(text) returns document and logs.read(text) returns log {
+    zones = intervals.fracture_zones(log.core)
+    lists_each_fracture(document, zones) and every zone in zones {
+      every depth in zone.top..zone.bottom { is_near_a_fracture(document, depth) }
+    }
+  }
+
+  if pages.parse(text) returns document and logs.read(text) returns log {
+    prove every page in document.pages {
+      every index, printed in page.rows {
+        if printed.is_fractured { start_of(page) <= index < end_of(page) }
+      }
+    }
+
+    prove every row in log.core.rows {
+      if row.is_fractured {
+        every depth in row.top.above..row.bottom.below { is_near_a_fracture(document, depth) }
+      }
+    }
+  }
+}
+
+// Whether each row of each drawing lies in an interval of its own material. A page's last row may
+// lose a millimeter to the joint below it.
+spec fn lists_each_row(document: Document, listed: [Interval]) -> Bool {
+  every page in document.pages {
+    every index in start_of(page)..end_of(page) {
+      lost = if index + 1 == end_of(page) { 1 } else { 0 }
+      any interval in listed {
+        drawings.is_material_of(interval.material, page.rows[index], document.key)
+          and interval.top <= rounded_down(page, index)
+          and rounded_down(page, index + 1) - lost <= interval.bottom
+      }
+    }
+  }
+}
+
+pub proof fn rows_are_listed(text: Str) {
+  claim if pages.parse(text) returns document and logs.read(text) returns log {
+    lists_each_row(document, log.intervals)
+  }
+}
