@@ -44,6 +44,32 @@ spec fn may_be_displaced(links: [Link], intervals: [Interval], index: Int) -> Bo
   }
 }
 
+spec fn holds(intervals: [Interval], index: Int, depth: Int) -> Bool {
+  0 <= index < intervals.size and intervals[index].top <= depth < intervals[index].bottom
+}
+
+// Whether the link goes to the interval at its description's depth. One that's pushed down may go
+// to a new layer above that instead, but never to anything below.
+spec fn is_placed(found: Link, intervals: [Interval]) -> Bool {
+  holds(intervals, found.beside, found.description.depth) and match found.description.position {
+    :stated(depth) => holds(intervals, found.interval, depth)
+    :free | :adrift => found.interval == found.beside
+    :crowded => found.interval == found.beside
+      or (found.interval < found.beside
+        and intervals[found.interval].material is :rock(_)
+        and not resumes(intervals, found.interval))
+  }
+}
+
+// Whether a description that's moved up to a layer is the first that the layer has had.
+spec fn takes_no_used_layer(links: [Link], index: Int) -> Bool {
+  if 0 <= index < links.size
+      and links[index].description.position is :crowded
+      and links[index].interval != links[index].beside {
+    every earlier in 0..index { links[earlier].interval != links[index].interval }
+  }
+}
+
 // A crowded description goes to the first layer that was passed over without one. Any other goes to
 // the interval at its depth. The links are in the order of the descriptions.
 pub fn link(descriptions: [Description], intervals: [Interval]) -> List<Link> {
@@ -51,6 +77,21 @@ pub fn link(descriptions: [Description], intervals: [Interval]) -> List<Link> {
   claim if succeeds {
     result.size == descriptions.size
       and every i in 0..result.size { result[i].description == descriptions[i] }
+  }
+
+  claim if succeeds {
+    every i in 0..result.size {
+      is_placed(result[i], intervals) and takes_no_used_layer(result, i)
+    }
+  }
+
+  // Text that nothing places is always in doubt, and text that places itself never is.
+  claim if succeeds {
+    every found in result {
+      if found.description.position is not :crowded {
+        found.is_doubtful == (found.description.position is :adrift)
+      }
+    }
   }
 
   // Where a run has a description to spare, each one that may have been displaced is in doubt.
@@ -64,6 +105,23 @@ pub fn link(descriptions: [Description], intervals: [Interval]) -> List<Link> {
   var is_waiting = new_layers(intervals)
   var links = List<Link>(), first_unpassed = 0
   for description in descriptions {
+    invariant is_waiting.size == intervals.size
+    invariant every i in 0..intervals.size {
+      if is_waiting[i] {
+        intervals[i].material is :rock(_) and not resumes(intervals, i)
+      }
+    }
+
+    invariant every found in links {
+      is_placed(found, intervals) and not is_waiting[found.interval]
+    }
+
+    invariant every found in links {
+      if found.had_choice { found.description.position is :crowded }
+    }
+
+    invariant every i in 0..links.size { takes_no_used_layer(links, i) }
+
     beside = interval_at(intervals, description.depth) else panic("a drawn row is within the log")
     had_choice = description.position is :crowded and first_unpassed < beside
     interval = match description.position {
@@ -136,6 +194,9 @@ spec fn same_but_for_marks(after: [Link], before: [Link]) -> Bool {
 // run out early, or where one is left over, and the doubt passes up the crowded run.
 fn mark_doubts(edit links: List<Link>, intervals: [Interval]) {
   claim same_but_for_marks(links, old links)
+  claim every found in links {
+    if not found.had_choice { found.is_doubtful == (found.description.position is :adrift) }
+  }
 
   is_new = new_layers(intervals)
   described = Set.of(links.map(each_link => each_link.interval))
