@@ -90,6 +90,27 @@ test "rock above the top of the hole is refused" {
   ]) fails Problem { line: 2, .. }
 }
 
+test "a row or a label that's too deep to count is refused" {
+  scale = "Scale: {1 << 56} mm per row"
+  rock = "1    |SST |         |       |"
+  expect read_lines([scale, "#", rock]) fails Problem { line: 3, .. }
+  expect read_lines([scale, "#", rock, "2    |    |         |       |"]) fails Problem {
+    line: 4,
+    ..,
+  }
+}
+
+test "a page's first label is taken as exact, even if it was rounded" {
+  rows = [
+    "0.333|SST |         |       |",
+    "0.667|SST |         |       |",
+    "1.000|SHL |         |       |",
+  ]
+  page: List<Str> = ["Scale: 1 m per 3 rows", "#"]
+  expect spans(read_lines(page + rows)) == [(333, 999, :rock("SST")), (999, 1333, :rock("SHL"))]
+  expect read_lines(page + ["     |SST |         |       |"] + rows) fails Problem { line: 3, .. }
+}
+
 test "a log with no core is refused" {
   expect read_lines([each("", "A title", "#")]) fails Problem { line: 1, .. }
 }
@@ -166,13 +187,18 @@ test "a spare description below the last row counts as beside the last layer" {
 type Few = Int where 1 <= it <= 5
 data Bed { thickness: Few, description_lines: Few, has_gap_below: Bool }
 
+// No two lines are the same, so it shows if one is moved, swapped or repeated.
+fn later_lines(number: Int, bed: Bed) -> List<Text> {
+  List.filled_by(bed.description_lines - 1, line => "part {line} of {number}")
+}
+
 // Writes each bed's description at its top, or as soon below that as there's room.
 fn description_strip(beds: [Bed], spacing: Int) -> List<Text> {
   var strip = List<Text>(), top = 0
   for number, bed in beds {
     strip.grow_to(max(top, strip.size), "")
     strip.push("* bed {number}")
-    strip.grow_by(bed.description_lines - 1, "more")
+    strip.append(later_lines(number, bed))
     top += bed.thickness + if bed.has_gap_below { 1 } else { 0 }
     if number < beds.size - 1 { strip.grow_by(spacing, "") }
   }
@@ -205,7 +231,7 @@ test "every description finds its bed, however far it's pushed down" (
     rock = "R{number}"
     drawing.grow_by(bed.thickness, "{rock.pad_end(4)}|         |       ")
     if bed.has_gap_below { drawing.push("    |         |   X   ") }
-    expected.push((:rock(rock), "bed {number}" + " more".repeat(bed.description_lines - 1)))
+    expected.push((:rock(rock), ([Text("bed {number}")] + later_lines(number, bed)).join(" ")))
   }
 
   log = read_strips(drawing, description_strip(beds, if is_spaced { 1 } else { 0 }), page_rows)

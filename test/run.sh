@@ -27,6 +27,11 @@ expect_exit 0 "$PROGRAM" log --length 100
 expect_text out '1 specimen of 100 mm'
 expect_text out '1    1.100       1.200  SST'
 
+if [ -w /dev/full ]; then
+  expect_exit 3 sh -c '"$PROGRAM" log > /dev/full'
+  expect_text err 'the output is incomplete'
+fi
+
 echo 'not a log' > other
 expect_exit 1 "$PROGRAM" other
 expect_text err 'the log shows no rock'
