@@ -1,4 +1,6 @@
 // Reads a whole log, by placing each page's rows at their depths.
+part promises
+
 import ./cores { Core, Material, Row }
 import ./depths { Depth, meters }
 import ./descriptions { Cell }

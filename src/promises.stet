@@ -1,10 +1,11 @@
 // The rules that a user relies on, stated from the log's text to the lists that are printed. They
 // don't mention the core, so they hold across each step between the two.
+part of logs
+
 import ./cores
 import ./depths { Depth, Length }
 import ./drawings { end_of, rounded_down, rounded_up, start_of }
 import ./intervals { FractureZone, Interval }
-import ./logs
 import ./pages { Document, Page }
 import ./readings { is_reached }
 import ./specimens { Piece }
@@ -33,13 +34,13 @@ spec fn is_drawn_sound(document: Document, specimen: Piece) -> Bool {
 
 pub proof fn specimens_are_sound(text: Str, length: Length, kerf: Depth) {
   claim if pages.parse(text) returns document
-      and logs.read(text) returns log
+      and read(text) returns log
       and specimens.propose(log.core, length, kerf) returns plan {
     every specimen in plan { is_drawn_sound(document, specimen) }
   }
 
   if pages.parse(text) returns document
-      and logs.read(text) returns log
+      and read(text) returns log
       and specimens.propose(log.core, length, kerf) returns plan {
     prove every specimen in plan {
       every depth in specimen.top..specimen.bottom { is_reached(document.pages, depth) }
@@ -72,14 +73,14 @@ spec fn is_near_a_fracture(document: Document, depth: Int) -> Bool {
 }
 
 pub proof fn fractures_are_listed(text: Str) {
-  claim if pages.parse(text) returns document and logs.read(text) returns log {
+  claim if pages.parse(text) returns document and read(text) returns log {
     zones = intervals.fracture_zones(log.core)
     lists_each_fracture(document, zones) and every zone in zones {
       every depth in zone.top..zone.bottom { is_near_a_fracture(document, depth) }
     }
   }
 
-  if pages.parse(text) returns document and logs.read(text) returns log {
+  if pages.parse(text) returns document and read(text) returns log {
     prove every page in document.pages {
       every index, printed in page.rows {
         if printed.is_fractured { start_of(page) <= index < end_of(page) }
@@ -110,7 +111,7 @@ spec fn lists_each_row(document: Document, listed: [Interval]) -> Bool {
 }
 
 pub proof fn rows_are_listed(text: Str) {
-  claim if pages.parse(text) returns document and logs.read(text) returns log {
+  claim if pages.parse(text) returns document and read(text) returns log {
     lists_each_row(document, log.intervals)
   }
 }
