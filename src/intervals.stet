@@ -92,18 +92,6 @@ pub fn fracture_zones(core: Core) -> List<FractureZone> {
         and last.bottom <= core.rows[at - 1].bottom.below
     }
 
-    invariant every done in core.rows[..at] {
-      if done.is_fractured {
-        any zone in zones {
-          zone.top <= done.top.above and done.bottom.below <= zone.bottom
-        }
-      }
-    }
-
-    invariant every zone in zones {
-      every depth in zone.top..zone.bottom { is_fractured_at(core.rows, depth) }
-    }
-
     if not row.is_fractured { continue }
     if edit zones.last() is some(last) and last.bottom >= row.top.above {
       last.bottom = row.bottom.below

@@ -105,7 +105,6 @@ pub fn link(descriptions: [Description], intervals: [Interval]) -> List<Link> {
   var is_waiting = new_layers(intervals)
   var links = List<Link>(), first_unpassed = 0
   for description in descriptions {
-    invariant is_waiting.size == intervals.size
     invariant every i in 0..intervals.size {
       if is_waiting[i] {
         intervals[i].material is :rock(_) and not resumes(intervals, i)
@@ -119,8 +118,6 @@ pub fn link(descriptions: [Description], intervals: [Interval]) -> List<Link> {
     invariant every found in links {
       if found.had_choice { found.description.position is :crowded }
     }
-
-    invariant every i in 0..links.size { takes_no_used_layer(links, i) }
 
     beside = interval_at(intervals, description.depth) else panic("a drawn row is within the log")
     had_choice = description.position is :crowded and first_unpassed < beside

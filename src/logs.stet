@@ -28,6 +28,7 @@ pub fn read(text: Str) -> StripLog {
   document = pages.parse(text)
   var core = Core.new(), cells = List<Cell>()
   for number, page in document.pages {
+    // The core so far is a true reading of the pages so far.
     invariant is_reading(core.rows, document.pages[..number], document.key)
 
     spec before = core.rows
@@ -132,7 +133,6 @@ fn ruler_of(page: Page) -> Ruler {
 
   labels = labels_of(page)
   ruler = scales.fit(page.heading_line, page.scale, labels)
-  prove is_ruler_of(ruler, page)
   prove every label in labels {
     rounded_down(page, label.row) <= label.depth <= rounded_up(page, label.row)
   } by {
@@ -159,18 +159,6 @@ fn labels_of(page: Page) -> List<Label> {
 
   var labels = List<Label>()
   for row, printed in page.rows {
-    invariant every index in 0..row {
-      if page.rows[index].label is some(depth) {
-        any label in labels { label.row == index and label.depth == depth }
-      }
-    }
-
-    invariant every label in labels {
-      label.row < row and page.rows[label.row].label == label.depth
-    }
-
-    invariant every label in labels { labels[0].row <= label.row <= labels[labels.size - 1].row }
-
     if printed.label is some(depth) { labels.push(Label { line: printed.line, row, depth }) }
   }
 

@@ -106,7 +106,8 @@ pub proof fn one_more_page(
     spec done = pages[..count]
     spec now = pages[..count + 1]
     spec base = after.size - (end_of(page) - start_of(page))
-    prove now[count] == page
+
+    // The new rows are in place, and the joint leaves each earlier one where it was.
     prove every index in start_of(page)..end_of(page) {
       is_at(after, base + index - start_of(page), page, index, key)
     }
@@ -119,6 +120,7 @@ pub proof fn one_more_page(
       }
     }
 
+    // The page's rows lie between its two ends.
     prove every index in start_of(page)..end_of(page) + 1 {
       rounded_down(page, start_of(page)) <= rounded_down(page, index)
         and rounded_up(page, index) <= rounded_up(page, end_of(page))
@@ -127,15 +129,12 @@ pub proof fn one_more_page(
       drawings.descends(page, index, end_of(page))
     }
 
-    drawings.descends(page, start_of(page), end_of(page))
     prove loses_nothing(after, now, key)
     prove invents_nothing(after, now, key)
+
+    // Each millimeter of a joint is reached by the page above it or the page below.
     prove every depth: Int {
       if is_reached(done, depth) { is_reached(now, depth) }
-    }
-
-    prove every depth in rounded_down(page, start_of(page))..rounded_up(page, end_of(page)) {
-      is_reached(now, depth)
     }
 
     prove if before.size > 0 {
@@ -150,9 +149,5 @@ pub proof fn one_more_page(
     } by {
       prove if at > base { shows(after[at], page, start_of(page) + at - base, key) }
     }
-
-    prove bridges_nothing(after, now)
-    prove spans_the_drawings(after, now, key)
-    prove depths_agree(now)
   }
 }

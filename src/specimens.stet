@@ -51,7 +51,6 @@ pub fn propose(core: Core, length: Length, kerf: Depth) -> List<Piece> {
   pieces = unbroken_pieces(core)
   var specimens = List<Piece>()
   for at, piece in pieces {
-    invariant is_plan(core, specimens, length, kerf)
     invariant if specimens.last() is some(last) { at > 0 and last.top <= pieces[at - 1].bottom }
     invariant every done in pieces[..at] {
       every depth in done.top..done.bottom - length + 1 { is_taken(specimens, kerf, depth) }
@@ -79,6 +78,7 @@ pub fn propose(core: Core, length: Length, kerf: Depth) -> List<Piece> {
   prove every plan: List<Piece> {
     if is_plan(core, plan, length, kerf) { plan.size <= specimens.size }
   } by {
+    // Wherever a sound specimen could begin, we've already used that rock.
     prove every other in plan { is_taken(specimens, kerf, other.top) }
     keeps_ahead(specimens, plan, length, kerf, plan.size)
   }
@@ -115,7 +115,6 @@ fn unbroken_pieces(core: Core) -> List<Piece> {
   proof cores.rows_descend(core, core.rows.size)
   var pieces = List<Piece>(), first = 0
   while first < core.rows.size {
-    invariant every piece in pieces { is_sound(core, piece) }
     invariant 0 <= first <= core.rows.size
     invariant if pieces.last() is some(last) {
       first > 0 and last.bottom <= core.rows[first - 1].bottom.above
