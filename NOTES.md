@@ -5,6 +5,12 @@
   further down?** The descriptions that start beside that deeper layer can then go to layers above
   it, and be displaced without a mark, which falls short of rule 7. We apply the exception as it was
   given, and README.md lists this among what can go unmarked.
+- **Should a page's first label be taken as exact, when it may have been rounded?** We measure the
+  page from it. At 1 m per 3 rows, a first label of 0.333 puts a later row that's labeled 1.000 at
+  0.999, and an unlabeled row above it is refused for being above 0 m. A specimen can then reach
+  under a millimeter into where a fractured row really was, which falls short of rule 2. If the
+  scale comes from rounded labels too, the error grows below the last one. Allowing for rounding in
+  every label would cost a millimeter of rock beside every fracture and gap.
 
 ## Rules that must always hold
 1. Layers and gaps cover the logged depth exactly, in whole millimeters, without overlap.
@@ -23,7 +29,11 @@
   the layer, so a specimen may cross it.
 - Where a row's edge falls inside a millimeter, that millimeter is listed with the lower layer. A
   fracture on either side rules it out, and so does a gap, a change of rock or the end of the log.
-- Pages whose edges differ only by that rounding are joined, with no gap.
+- Two pages are joined, with no gap, if their edges could round up or down to the same millimeter.
+  The rows on both sides then count as touching each millimeter that either edge falls in. The log
+  is refused if that leaves the upper row no millimeter to be listed with.
+- A blank row between drawn rows on a page is always a gap, however fine the scale.
+- Labels on a page with no rock and no missing core are ignored.
 - A row has to cover at least a millimeter, and no depth is above 0 m.
 - A page never takes its scale from an earlier one. A `Scale:` line with no page below it is refused.
 - A row that's marked missing is a gap, even if it shows a rock.

@@ -108,22 +108,40 @@ A wrong link can still go unmarked:
 - if it wasn't pushed down, but was written beside the wrong layer or given the wrong depth.
 
 ## What's proved, and what's tested
-These are proved for any rows, once they've been read from the text:
+The proofs begin once the text has been split into pages and rows, each with its label, pattern and
+marks. They end at the lists that are then printed. For any log that's accepted:
+- Each drawn row keeps its rock, by the key, and its marks. It's put at its exact depth by its own
+  page's scale and first label, rounded by less than a millimeter. At a joint between pages, its
+  edge may take in one millimeter more.
 - Layers and gaps run from the top of the first row to the bottom of the last, in whole millimeters,
-  with no hole and no overlap, and each shows what its rows show.
-- A specimen lies inside the log, and every row that it touches, by however little, is unfractured
-  and of the specimen's own rock.
-- Each specimen has the requested length, and starts at least a saw's width below the one before.
-- A scale puts each row at its exact depth, rounded by less than a millimeter.
-- Linking descriptions to layers doesn't drop, repeat or alter any.
+  with no hole and no overlap, and each shows what its rows show. A blank row between drawn ones on
+  a page, or a millimeter between pages that neither touches, is only ever "not logged".
+- Each fracture mark's whole row is in the list of fractures. Nothing else is, but for that rounding.
+- A specimen lies inside the log and takes in no such gap. Every row that it touches, by however
+  little, is of the specimen's own rock, with no fracture and no missing mark.
+- Each specimen has the requested length, and any two are at least a saw's width apart.
+- No other plan that keeps those rules has more specimens, if the millimeters at a joint count as
+  touched by the rows on both sides.
+
+That each drawn page's labels agree with its scale, and that no two pages overlap by more than
+rounding, is checked on every run. It's proved that no log is accepted unless they do.
+
+These are proved of any descriptions, given where each starts and whether it's pushed down:
+- Linking them to layers doesn't drop, repeat or alter any.
+- One with an `@` depth goes to the layer or gap at that depth. Any other goes to the one that it
+  starts beside, or if it's pushed down, perhaps to a layer above that no earlier one went to.
+- Text that nothing places is put in doubt, and any other that isn't pushed down never is.
 - A spare description and the pushed-down ones above it in its run are put in doubt, with just the
   exception above. Putting a description in doubt changes nothing else about any link.
 
-That a page's labels agree with its scale is checked on every run.
+src/promises.stet states the rules on layers, fractures and specimens in terms of the printed rows.
 
-The rest is only tested: reading the text into rows and descriptions, finding skipped depth, listing
-fractures, telling which descriptions are pushed down, choosing a description's layer, the other
-reasons for doubt, proposing as many specimens as will fit, and printing, marks and warnings
-included. The tests compare the report with a slow model on random logs, look for unmarked wrong
-links in random logs with notes, and run a 12 km log of 1.2 million rows, which takes about a second
-and 350 MB. The log and the report are both held in memory.
+The rest is only tested: splitting the text into pages, rows and strips, reading the key and the
+scale, that a good log is accepted, gathering lines into descriptions, telling where each starts and
+whether it's pushed down or unplaced, which layer a pushed-down one goes to, the other reasons for
+doubt, and printing, marks and warnings included.
+
+The tests compare the report, or the refusal, with a slow model on random logs, whose pages may meet
+inside a millimeter and have rounded labels. They also look for unmarked wrong links in random logs
+with notes, and run a 12 km log of 1.2 million rows, which takes about a second and 350 MB. The log
+and the report are both held in memory.
