@@ -296,3 +296,12 @@ test "a damaged log is read or refused, and never panics" (damage: List<(u16, u8
   if end is some(size) { input.truncate(Int(size) * 37 % input.size) }
   _ = read(input.utf8_lossy()) catch _ { return }
 }
+
+test "a row that follows a lone carriage return isn't taken for a description" {
+  expect read_lines([
+    "Scale: 1 m per row",
+    "#",
+    "0    |SST |         |       |\r     |SST |    /    |       |",
+    "     |SST |         |       |",
+  ]) fails Problem { line: 3, .. }
+}
