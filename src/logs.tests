@@ -305,3 +305,42 @@ test "a row that follows a lone carriage return isn't taken for a description" {
     "     |SST |         |       |",
   ]) fails Problem { line: 3, .. }
 }
+
+// With just one label on each page, nothing shows that a row or a setting has been missed.
+const plain_log = """
+  Borehole 9
+  Key: Sand = SST
+  Scale: 1 m per row
+  Depth|Rock|Fractures|Missing|Description
+  -----+----+---------+-------+-----------
+  0    |SST |         |       |* Pale,
+       |SST |    /    |       |  fine
+       |    |         |       |
+       |SHL |         |   X   |
+
+  Page 2
+  Scale: 2 m per row
+  Depth|Rock|Fractures|Missing|Description
+  4    |SHL |         |       |* @1 Joint
+       |SHL |         |       |
+  """
+
+fn expect_reads_as_plain(log: StripLog) {
+  plain = read(plain_log)
+  expect log.core.rows == plain.core.rows
+  expect described(log) == described(plain)
+}
+
+// These are all that Unicode counts as ending a line, and an editor may show any of them that way.
+test "however a line ends, the log is read the same or refused" {
+  ending = each("\r\n", "\r\r\n", "\r", "\u{b}", "\u{c}", "\u{85}", "\u{2028}", "\u{2029}")
+  lines = plain_log.lines()
+  changed = each(0..lines.size)
+  text = "{lines[..changed + 1].join("\n")}{ending}{lines[changed + 1..].join("\n")}"
+  log = read(text) catch _ {
+    expect not ending.has('\n')
+    return
+  }
+
+  expect_reads_as_plain(log)
+}
