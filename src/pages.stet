@@ -51,6 +51,11 @@ pub fn parse(text: Str) -> Document {
 }
 
 fn Parser.read(edit self, line: Int, text: Str) {
+  // What follows such a break would pass for part of a description or a title, and be lost.
+  if unicode.trim(text).chars.any(character => is_line_break(character)) {
+    fail problems.at(line, "this line has a line break in it that isn't LF or CR LF")
+  }
+
   if setting(text, "scale") is some(value) {
     @read_scale(line, value)
   } else if setting(text, "key") is some(value) {
@@ -97,6 +102,10 @@ fn Parser.read_key(edit self, line: Int, value: Str) {
   }
 
   @bars = none
+}
+
+fn is_line_break(character: Char) -> Bool {
+  character is '\r' | '\u{b}' | '\u{85}' | '\u{2028}' | '\u{2029}'
 }
 
 // Returns the value from a line such as "Scale: 100 mm per row".
