@@ -344,3 +344,28 @@ test "however a line ends, the log is read the same or refused" {
 
   expect_reads_as_plain(log)
 }
+
+test "a scale is read after the byte order mark that joining two files leaves" {
+  log = read_lines([
+    "Borehole 9",
+    "\u{feff}Scale: 1 m per 3 rows",
+    "#",
+    "0    |SST |         |       |",
+    "0.333|SST |         |       |",
+    "     |SST |         |       |",
+  ])
+
+  expect spans(log) == [(0, 1000, :rock("SST"))]
+}
+
+test "a blank row with a zero-width space in it is still a gap" {
+  log = read_lines([
+    "#",
+    "0    |SST |         |       |",
+    "1    |\u{200b}    |         |       |",
+    "     |SST |         |       |",
+  ])
+
+  expect spans(log)
+    == [(0, 1000, :rock("SST")), (1000, 2000, :not_logged), (2000, 3000, :rock("SST"))]
+}
