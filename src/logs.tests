@@ -369,3 +369,13 @@ test "a blank row with a zero-width space in it is still a gap" {
   expect spans(log)
     == [(0, 1000, :rock("SST")), (1000, 2000, :not_logged), (2000, 3000, :rock("SST"))]
 }
+
+test "a character that can't be seen changes nothing, at the edge of a line, a strip or a name" {
+  unseen = each("\u{feff}", "\u{200b}", "\u{200e}", "\u{2060}")
+  text = "\n{plain_log}\n"
+  for at in 1..text.size {
+    if [text[at - 1], text[at]].any(byte => byte is '\n' | '|' | '*' | ':' | '=') {
+      expect_reads_as_plain(read("{text[..at]}{unseen}{text[at..]}"))
+    }
+  }
+}
