@@ -47,5 +47,7 @@
   or has no star and opens a page that follows skipped depth. A doubt doesn't change the exit code.
 - Specimens start at the top of each unbroken piece. The saw's width is left between specimens, but
   not beside a fracture or a gap.
+- A character that can't be seen, such as a zero-width space, counts as blank at either end of a
+  line, a strip or a name. So it's never a rock or a mark by itself.
 - A log has to be UTF-8, with lines that end in LF or CR LF. Any other line break inside a line is
   refused, except a form feed.

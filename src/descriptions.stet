@@ -1,5 +1,5 @@
 // Gathers the lines of the description strip into whole descriptions.
-import unicode
+import ./blanks
 import ./depths { Depth }
 import ./problems
 
@@ -61,10 +61,10 @@ pub fn gather(cells: [Cell], log_top: Depth) -> List<Description> {
 
 // A depth at the start of the text, as in "* @12.3 Shale", overrides its position on the page.
 fn begin(cell: Cell, depth: Depth, position: Position) -> Description {
-  text = unicode.trim(cell.text.trim_prefix("*"))
+  text = blanks.trim(cell.text.trim_prefix("*"))
   plain = Description { line: cell.line, depth, text, position }
   (number, rest) = (text.strip_prefix("@") else return plain).cut(' ')
   stated = depths.parse_meters(number)
     else fail problems.at(cell.line, "expected a depth in meters after the @, such as @12.35")
-  Description { ..plain, text: unicode.trim(rest else ""), position: :stated(stated) }
+  Description { ..plain, text: blanks.trim(rest else ""), position: :stated(stated) }
 }

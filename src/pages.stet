@@ -1,5 +1,6 @@
 // Splits a log's text into pages, and each page's rows into strips.
 import unicode
+import ./blanks
 import ./depths { Depth }
 import ./problems
 import ./scales { Scale }
@@ -52,7 +53,7 @@ pub fn parse(text: Str) -> Document {
 
 fn Parser.read(edit self, line: Int, text: Str) {
   // What follows such a break would pass for part of a description or a title, and be lost.
-  if unicode.trim(text).chars.any(character => is_line_break(character)) {
+  if blanks.trim(text).chars.any(character => is_line_break(character)) {
     fail problems.at(line, "this line has a line break in it that isn't LF or CR LF")
   }
 
@@ -68,7 +69,7 @@ fn Parser.read(edit self, line: Int, text: Str) {
     if is_ruled(text) and page.rows.is_empty() { return }
 
     // Skipping a line here and going on would move every row below it, so the page has to end.
-    if is_ruled(text) or unicode.trim(text).is_empty() {
+    if is_ruled(text) or blanks.trim(text).is_empty() {
       @bars = none
     } else {
       page.rows.push(parse_row(line, text, bars))
@@ -91,8 +92,8 @@ fn Parser.read_scale(edit self, line: Int, value: Str) {
 
 fn Parser.read_key(edit self, line: Int, value: Str) {
   (before, after) = value.cut('=')
-  name = unicode.trim(before)
-  pattern = unicode.trim(after else "")
+  name = blanks.trim(before)
+  pattern = blanks.trim(after else "")
   if name.is_empty() or pattern.is_empty() {
     fail problems.at(line, "expected a rock and its pattern, such as \"Sandstone = ....\"")
   }
@@ -111,17 +112,17 @@ fn is_line_break(character: Char) -> Bool {
 // Returns the value from a line such as "Scale: 100 mm per row".
 fn setting(text: Str, name: Str) -> Str? {
   (before, after) = text.cut(':')
-  if before.trim().equals_no_case_ascii(name) { unicode.trim(try after) } else { none }
+  if blanks.trim(before).equals_no_case_ascii(name) { blanks.trim(try after) } else { none }
 }
 
 fn is_heading(text: Str) -> Bool {
-  text.lower_ascii().split('|').list().map(name => Text(name.trim()))
+  text.lower_ascii().split('|').list().map(name => Text(blanks.trim(name)))
     is ["depth" | "depth (m)", "rock", "fractures", "missing", "description"]
 }
 
 // A ruled line has no spaces in it, unlike a row whose pattern is made of dashes.
 fn is_ruled(text: Str) -> Bool {
-  rule = text.trim()
+  rule = blanks.trim(text)
   rule.get(0) is some('-' | '=') and rule.bytes.all(byte => byte is '-' | '=' | '+' | '|')
 }
 
@@ -140,14 +141,14 @@ fn split_strips(text: Str, bars: [Int]) -> List<Str> {
   var strips = List<Str>(), start = 0, column = 0
   for (offset, character) in unicode.char_indices(text) {
     if character == '|' and bars.get(strips.size) == column {
-      strips.push(unicode.trim(text[start..offset]))
+      strips.push(blanks.trim(text[start..offset]))
       start = offset + 1
     }
 
     column += unicode.char_width(character)
   }
 
-  strips.push(unicode.trim(text[start..]))
+  strips.push(blanks.trim(text[start..]))
   strips
 }
 
