@@ -36,3 +36,7 @@ test "the end of a description from a lost page isn't joined to another" {
   strip[1].follows_skipped_depth = true
   expect summary(strip) == [("Shale,", 0, :free), ("and coarse", 100, :adrift)]
 }
+
+test "a depth is read on the line below a star that stands alone" {
+  expect summary(cells(["*", "@1.25 Shale"])) == [("Shale", 0, :stated(1250))]
+}
