@@ -40,3 +40,14 @@ test "the end of a description from a lost page isn't joined to another" {
 test "a depth is read on the line below a star that stands alone" {
   expect summary(cells(["*", "@1.25 Shale"])) == [("Shale", 0, :stated(1250))]
 }
+
+test "a description reads the same wherever its lines break" {
+  words = each("* Dark shale", "* @1.25 Dark shale", "* Dips @ 45", "* @1.25 @ 45", "* @1.25")
+  var wrapped = ""
+  for index, word in words.words().list() {
+    if index > 0 { wrapped.add(each(" ", "\n")) }
+    wrapped.add(word)
+  }
+
+  expect summary(cells(wrapped.lines())) == summary(cells([words]))
+}
