@@ -50,21 +50,24 @@ pub fn gather(cells: [Cell], log_top: Depth) -> List<Description> {
         :free
       }
 
-      descriptions.push(begin(cell, depth, position))
+      text = blanks.trim(cell.text.trim_prefix("*"))
+      descriptions.push(Description { line: cell.line, depth, text, position })
     }
 
     empty_rows = 0
   }
 
+  for edit description in descriptions { read_stated_depth(edit description) }
   descriptions
 }
 
 // A depth at the start of the text, as in "* @12.3 Shale", overrides its position on the page.
-fn begin(cell: Cell, depth: Depth, position: Position) -> Description {
-  text = blanks.trim(cell.text.trim_prefix("*"))
-  plain = Description { line: cell.line, depth, text, position }
-  (number, rest) = (text.strip_prefix("@") else return plain).cut(' ')
-  stated = depths.parse_meters(number)
-    else fail problems.at(cell.line, "expected a depth in meters after the @, such as @12.35")
-  Description { ..plain, text: blanks.trim(rest else ""), position: :stated(stated) }
+fn read_stated_depth(edit description: Description) {
+  (number, rest) = (description.text.strip_prefix("@") else return).cut(' ')
+  stated = depths.parse_meters(number) else fail problems.at(
+    description.line,
+    "expected a depth in meters after the @, such as @12.35",
+  )
+  description.text = blanks.trim(rest else "")
+  description.position = :stated(stated)
 }
