@@ -174,6 +174,38 @@ test "text that may be left from a lost page is in doubt" {
   expect described(log) == [(0, "Pale,", false), (2, "and coarse", true)]
 }
 
+test "a note on skipped depth that goes to the layer above is in doubt, wherever the page ends" {
+  var lines: List<Str> = [
+    "#",
+    "0    |SST |         |       | * Pale",
+    "1    |SST |         |       |",
+    "2    |    |         |       | * Not cored",
+    "3    |    |         |       |",
+    "4    |SHL |         |       |",
+    "5    |SHL |         |       | * Dark",
+  ]
+
+  expect described(read_lines(lines))
+    == [(0, "Pale", false), (1, "Not cored", false), (2, "Dark", false)]
+  page_starts: List<Int> = each([3], [5], [5, 3])
+  for at in page_starts { lines.insert(at, "#") }
+  expect described(read_lines(lines))
+    == [(0, "Pale", false), (0, "Not cored", true), (2, "Dark", false)]
+}
+
+test "a description that may be about a lost page's layer is in doubt" {
+  log = read_lines([
+    "#",
+    "0    |SST |         |       | * Pale,",
+    "1    |COA |         |       |   fine",
+    "#",
+    "8    |LST |         |       | * Dark shale",
+    "9    |LST |         |       | * Gray",
+  ])
+
+  expect described(log) == [(0, "Pale, fine", false), (1, "Dark shale", true), (3, "Gray", false)]
+}
+
 test "a spare description below the last row counts as beside the last layer" {
   log = read_lines([
     "#",
