@@ -239,11 +239,17 @@ fn description_strip(beds: [Bed], spacing: Int) -> List<Text> {
 }
 
 // Prints the drawing beside the description strip, at a meter a row, and reads that log.
-fn read_strips(take drawing: List<Text>, take strip: List<Text>, page_rows: Few) -> StripLog {
+fn read_strips(
+  take drawing: List<Text>,
+  take strip: List<Text>,
+  page_rows: Few,
+  lost_page: Int? = none,
+) -> StripLog {
   var lines = List<Text>()
   strip.grow_to(max(strip.size, drawing.size), "")
   drawing.grow_to(strip.size, "    |         |       ")
   for row in 0..strip.size {
+    if row / page_rows == lost_page { continue }
     if row % page_rows == 0 { lines.append(["Scale: 1 m per row", "#"]) }
     lines.push("{row.zero_pad(5)}|{drawing[row]}|{strip[row]}")
   }
@@ -272,11 +278,38 @@ test "every description finds its bed, however far it's pushed down" (
   if not beds.any(bed => bed.has_gap_below) { expect not log.links.any(link => link.is_doubtful) }
 }
 
+test "no layer above a lost page takes another's description without a mark" (
+  upper: Bed,
+  rest: List<Bed>,
+  page_rows: Few,
+  is_spaced: Bool,
+) {
+  beds = [upper] + rest.first_items(6)
+  var drawing = List<Text>()
+  for number, bed in beds {
+    drawing.grow_by(bed.thickness, "R{number}  |         |       ")
+    if bed.has_gap_below { drawing.push("    |         |   X   ") }
+  }
+
+  // Only a page with drawn rows both above and below it can be missed.
+  strip = description_strip(beds, if is_spaced { 1 } else { 0 })
+  for lost_page in 1..(drawing.size - 1) / page_rows {
+    log = read_strips(drawing, strip, page_rows, lost_page)
+    for link in log.links {
+      interval = log.intervals[link.interval]
+      if interval.top < lost_page * page_rows * 1000 and not link.is_doubtful {
+        number = link.description.text.words().get(1) else panic("a description names its bed")
+        expect interval.material == :rock("R{number}")
+      }
+    }
+  }
+}
+
 // A joint is in the last bed's rock, so after lost core it's a rock that resumes.
-type Feature = bed | joint | lost_core
+type Feature = bed | joint | lost_core | uncored
 data Stretch { feature: Feature, thickness: Few, description_lines: Few, has_note: Bool }
 
-// Every bed is described, and a joint or lost core may have a note. The writer knows the depth that
+// Every bed is described, and a joint or a gap may have a note. The writer knows the depth that
 // each is about, so this needs no rule for doubt to say which links are wrong.
 test "a description on the wrong layer is marked, unless the slip ends on a gap" (
   first: Stretch,
@@ -285,7 +318,11 @@ test "a description on the wrong layer is marked, unless the slip ends on a gap"
   is_spaced: Bool,
 ) {
   var drawing = List<Text>(), strip = List<Text>(), true_depths = List<Int>(), beds = 0
-  for stretch in [Stretch { ..first, feature: :bed }] + rest {
+  var stretches = [Stretch { ..first, feature: :bed }] + rest
+
+  // Blank rows are only a gap if something is drawn below them.
+  if rest.last()?.feature is some(:uncored) { stretches.push(copy stretches[0]) }
+  for stretch in stretches {
     if stretch.feature is :bed or stretch.has_note {
       if is_spaced and not strip.is_empty() { strip.push("") }
       strip.grow_to(max(drawing.size, strip.size), "")
@@ -300,6 +337,7 @@ test "a description on the wrong layer is marked, unless the slip ends on a gap"
       :bed => "{rock}|         |       "
       :joint => "{rock}|    /    |       "
       :lost_core => "    |         |   X   "
+      :uncored => "    |         |       "
     })
   }
 
@@ -311,7 +349,7 @@ test "a description on the wrong layer is marked, unless the slip ends on a gap"
   for index, link in reverse log.links {
     interval = log.intervals[link.interval]
     is_wrong = not (interval.top <= true_depths[index] < interval.bottom)
-    ends_on_gap = is_wrong and (ends_on_gap or interval.material is :missing)
+    ends_on_gap = is_wrong and (ends_on_gap or interval.material is not :rock(_))
     if is_wrong and not ends_on_gap { expect link.is_doubtful }
   }
 }
