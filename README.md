@@ -100,6 +100,10 @@ A description that's pushed past a whole layer or gap can also be marked where t
 descriptions to go round, or too many. Text that nothing places is marked too, such as the end of a
 description from a lost page.
 
+Where pages skip some depth, a pushed-down description is marked if it goes to anything above that
+gap, and starts below the last row that's drawn above it. It may be a note on the gap, or be about a
+layer on a page that was lost.
+
 A wrong link can still go unmarked:
 - if a note takes the place of a layer that has no description of its own, so that none is spare
 - if the slip ends with a description on a gap, where it looks like the gap's own
@@ -133,6 +137,8 @@ These are proved of any descriptions, given where each starts and whether it's p
 - Text that nothing places is put in doubt, and any other that isn't pushed down never is.
 - A spare description and the pushed-down ones above it in its run are put in doubt, with just the
   exception above. Putting a description in doubt changes nothing else about any link.
+- A pushed-down description that goes back above skipped depth is put in doubt. Finding the skipped
+  depth above it is only tested.
 
 src/promises.stet states the rules on layers, fractures and specimens in terms of the printed rows.
 

@@ -9,6 +9,7 @@ pub data Cell {
   text: Text,
   depth: Depth?,                        // It's none above or below all that a page draws.
   follows_skipped_depth: Bool = false,  // The page before this row may have been lost.
+  last_skip: Depth = 0,                 // Where the pages last began to skip depth, down to here.
 }
 
 pub type Position =
@@ -18,7 +19,14 @@ pub type Position =
   | adrift         // Nothing shows what it belongs to.
 
 // `depth` is that of the drawn row that it starts beside, or else of the last one above it.
-pub data Description { line: Int, depth: Depth, text: Text, position: Position }
+// `last_skip` is that of its first cell.
+pub data Description {
+  line: Int,
+  depth: Depth,
+  text: Text,
+  position: Position,
+  last_skip: Depth = 0,
+}
 
 // A description begins at a star or after an empty row, and takes in the lines that follow, even on
 // the next page. `log_top` stands in for the depth of any text above the first drawn row.
@@ -51,7 +59,13 @@ pub fn gather(cells: [Cell], log_top: Depth) -> List<Description> {
       }
 
       text = blanks.trim(cell.text.trim_prefix("*"))
-      descriptions.push(Description { line: cell.line, depth, text, position })
+      descriptions.push(Description {
+        line: cell.line,
+        depth,
+        text,
+        position,
+        last_skip: cell.last_skip,
+      })
     }
 
     empty_rows = 0

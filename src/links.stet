@@ -101,6 +101,16 @@ pub fn link(descriptions: [Description], intervals: [Interval]) -> List<Link> {
     }
   }
 
+  // So is one that's pushed down, and goes back above depth that the pages have skipped.
+  claim if succeeds {
+    every found in result {
+      if found.description.position is :crowded
+          and intervals[found.interval].top < found.description.last_skip {
+        found.is_doubtful
+      }
+    }
+  }
+
   // Whether each interval is a layer that still needs a description.
   var is_waiting = new_layers(intervals)
   var links = List<Link>(), first_unpassed = 0
@@ -137,6 +147,7 @@ pub fn link(descriptions: [Description], intervals: [Interval]) -> List<Link> {
 
   mark_doubts(edit links, intervals)
   mark_spares(edit links, intervals)
+  mark_skips(edit links, intervals)
   links
 }
 
@@ -247,4 +258,23 @@ fn mark_spares(edit links: List<Link>, intervals: [Interval]) {
       settled = index
     }
   }
+}
+
+// Where pages skip some depth, a description that seems pushed down from above it may be a note on
+// that gap, or be about a layer on a page that was lost.
+fn mark_skips(edit links: List<Link>, intervals: [Interval]) {
+  claim same_but_for_marks(links, old links)
+  claim every i in 0..links.size {
+    links[i].is_doubtful
+      == ((old links)[i].is_doubtful or crosses_a_skip((old links)[i], intervals))
+  }
+
+  for index in 0..links.size {
+    if crosses_a_skip(links[index], intervals) { links[index].is_doubtful = true }
+  }
+}
+
+fn crosses_a_skip(found: Link, intervals: [Interval]) -> Bool {
+  found.description.position is :crowded
+    and intervals[found.interval].top < found.description.last_skip
 }

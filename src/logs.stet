@@ -26,7 +26,7 @@ pub fn read(text: Str) -> StripLog {
   claim if succeeds { result.intervals == intervals.layers_and_gaps(result.core) }
 
   document = pages.parse(text)
-  var core = Core.new(), cells = List<Cell>()
+  var core = Core.new(), cells = List<Cell>(), last_skip: Depth = 0
   for number, page in document.pages {
     // The core so far is a true reading of the pages so far.
     invariant is_reading(core.rows, document.pages[..number], document.key)
@@ -36,7 +36,15 @@ pub fn read(text: Str) -> StripLog {
     row_depths = add_page(edit core, page, document.key)
     proof readings.one_more_page(before, core.rows, document.pages, number, document.key)
     follows_skipped_depth = core.rows.get(first_row)?.material is some(:not_logged)
-    cells.append(description_cells(page, row_depths, follows_skipped_depth))
+    if follows_skipped_depth {
+      last_skip = core.rows[first_row].top.above
+
+      // Any text that came after the last drawn row may be beside the skipped depth too.
+      below_drawing = (cells.find_last_where(cell => cell.depth is not none) else -1) + 1
+      for edit cell in cells[below_drawing..] { cell.last_skip = last_skip }
+    }
+
+    cells.append(description_cells(page, row_depths, follows_skipped_depth, last_skip))
   }
 
   layers_and_gaps = intervals.layers_and_gaps(core)
@@ -95,7 +103,12 @@ fn add_row(edit core: Core, row: Row, line: Int) {
 }
 
 // Leaves out the empty rows at each end of the page, so that a description can cross them.
-fn description_cells(page: Page, row_depths: [Depth?], follows_skipped_depth: Bool) -> List<Cell> {
+fn description_cells(
+  page: Page,
+  row_depths: [Depth?],
+  follows_skipped_depth: Bool,
+  last_skip: Depth,
+) -> List<Cell> {
   first = page.rows.find_where(row => not row.is_empty()) else return []
   last = page.rows.find_last_where(row => not row.is_empty()) else panic("a row isn't empty")
   var cells = List<Cell>()
@@ -105,6 +118,7 @@ fn description_cells(page: Page, row_depths: [Depth?], follows_skipped_depth: Bo
       text: page.rows[index].description,
       depth: row_depths[index],
       follows_skipped_depth: follows_skipped_depth and index == first,
+      last_skip,
     })
   }
 

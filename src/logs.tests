@@ -342,11 +342,17 @@ test "a description on the wrong layer is marked, unless the slip ends on a gap"
   }
 
   log = read_strips(drawing, strip, page_rows)
-  expect log.links.size == true_depths.size
+
+  // Text that runs on over skipped depth is split off and marked, as it may be from a lost page.
+  starred = log.links.filter(link => link.description.text.starts_with("Text"))
+  expect starred.size == true_depths.size
+  for link in log.links.filter(link => not link.description.text.starts_with("Text")) {
+    expect link.is_doubtful and link.description.last_skip > 0
+  }
 
   // A description that slips onto a gap looks like the gap's own, so it leaves none to spare.
   var ends_on_gap = false
-  for index, link in reverse log.links {
+  for index, link in reverse starred {
     interval = log.intervals[link.interval]
     is_wrong = not (interval.top <= true_depths[index] < interval.bottom)
     ends_on_gap = is_wrong and (ends_on_gap or interval.material is not :rock(_))
