@@ -206,6 +206,28 @@ test "a description that may be about a lost page's layer is in doubt" {
   expect described(log) == [(0, "Pale, fine", false), (1, "Dark shale", true), (3, "Gray", false)]
 }
 
+test "a run carries on through text that spills over skipped depth" {
+  log = read_lines([
+    "#",
+    "0    |SST |    /    |       | * Pale",
+    "1    |SHL |         |       | * Joint",
+    "     |COA |         |       | * Dark",
+    "#",
+    "8    |LST |         |       |   shale",
+    "9    |LST |         |       | * Bright coal",
+    "     |LST |         |       | * Gray",
+  ])
+
+  expect described(log) == [
+    (0, "Pale", false),
+    (1, "Joint", true),
+    (2, "Dark", true),
+    (4, "shale", true),
+    (4, "Bright coal", true),
+    (4, "Gray", true),
+  ]
+}
+
 test "a spare description below the last row counts as beside the last layer" {
   log = read_lines([
     "#",
