@@ -45,6 +45,8 @@
 - A rock that resumes below a gap is listed as a new layer, and doesn't repeat the description.
 - Text is in doubt if it starts above or below a page's drawn rows without having been pushed there,
   or has no star and opens a page that follows skipped depth. A doubt doesn't change the exit code.
+- Such text after skipped depth is listed by itself, with the layer that it starts beside. If it's
+  pushed down, it doesn't begin a new run.
 - Specimens start at the top of each unbroken piece. The saw's width is left between specimens, but
   not beside a fracture or a gap.
 - A character that can't be seen, such as a zero-width space, counts as blank at either end of a

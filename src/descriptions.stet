@@ -16,6 +16,7 @@ pub type Position =
   | stated(Depth)  // It gives the depth that it's about.
   | free           // There was room above it, so it starts where its writer wanted it.
   | crowded        // The description above may have pushed it down.
+  | fragment       // It's crowded too, but may be the end of a description from a lost page.
   | adrift         // Nothing shows what it belongs to.
 
 // `depth` is that of the drawn row that it starts beside, or else of the last one above it.
@@ -48,11 +49,9 @@ pub fn gather(cells: [Cell], log_top: Depth) -> List<Description> {
     } else {
       // Some writers leave an empty row between descriptions, so one doesn't show that there's
       // room.
-      position: Position = if may_be_a_fragment {
-        :adrift
-      } else if empty_rows <= 1 and not descriptions.is_empty() {
-        :crowded
-      } else if cell.depth is none {
+      position: Position = if empty_rows <= 1 and not descriptions.is_empty() {
+        if may_be_a_fragment { :fragment } else { :crowded }
+      } else if may_be_a_fragment or cell.depth is none {
         :adrift
       } else {
         :free

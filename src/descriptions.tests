@@ -34,7 +34,8 @@ test "text below the drawn rows is adrift, unless it spilled there" {
 test "the end of a description from a lost page isn't joined to another" {
   var strip = cells(["* Shale,", "and coarse"])
   strip[1].follows_skipped_depth = true
-  expect summary(strip) == [("Shale,", 0, :free), ("and coarse", 100, :adrift)]
+  expect summary(strip) == [("Shale,", 0, :free), ("and coarse", 100, :fragment)]
+  expect summary(strip[1..]) == [("and coarse", 100, :adrift)]
 }
 
 test "a depth is read on the line below a star that stands alone" {

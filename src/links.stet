@@ -23,8 +23,8 @@ spec fn resumes(intervals: [Interval], index: Int) -> Bool {
 // Whether the description at `first` begins a run, which goes on at least as far as `last`.
 spec fn is_run(links: [Link], first: Int, last: Int) -> Bool {
   0 <= first < last < links.size
-    and (first == 0 or links[first].description.position is not :crowded)
-    and every i in first + 1..last + 1 { links[i].description.position is :crowded }
+    and (first == 0 or links[first].description.position is not :crowded | :fragment)
+    and every i in first + 1..last + 1 { links[i].description.position is :crowded | :fragment }
 }
 
 // Whether a crowded description has found no layer of its own.
@@ -53,7 +53,7 @@ spec fn holds(intervals: [Interval], index: Int, depth: Int) -> Bool {
 spec fn is_placed(found: Link, intervals: [Interval]) -> Bool {
   holds(intervals, found.beside, found.description.depth) and match found.description.position {
     :stated(depth) => holds(intervals, found.interval, depth)
-    :free | :adrift => found.interval == found.beside
+    :free | :fragment | :adrift => found.interval == found.beside
     :crowded => found.interval == found.beside
       or (found.interval < found.beside
         and intervals[found.interval].material is :rock(_)
@@ -89,7 +89,7 @@ pub fn link(descriptions: [Description], intervals: [Interval]) -> List<Link> {
   claim if succeeds {
     every found in result {
       if found.description.position is not :crowded {
-        found.is_doubtful == (found.description.position is :adrift)
+        found.is_doubtful == (found.description.position is :fragment | :adrift)
       }
     }
   }
@@ -135,7 +135,7 @@ pub fn link(descriptions: [Description], intervals: [Interval]) -> List<Link> {
       :stated(depth) => interval_at(intervals, depth)
         else fail problems.at(description.line, "{meters(depth)} m isn't within the logged depth")
       :crowded if had_choice => first_set(is_waiting, first_unpassed, beside)
-      :crowded | :free | :adrift => beside
+      :crowded | :free | :fragment | :adrift => beside
     }
 
     links.push(Link { description, interval, beside, had_choice })
@@ -203,7 +203,9 @@ spec fn same_but_for_marks(after: [Link], before: [Link]) -> Bool {
 fn mark_doubts(edit links: List<Link>, intervals: [Interval]) {
   claim same_but_for_marks(links, old links)
   claim every found in links {
-    if not found.had_choice { found.is_doubtful == (found.description.position is :adrift) }
+    if not found.had_choice {
+      found.is_doubtful == (found.description.position is :fragment | :adrift)
+    }
   }
 
   is_new = new_layers(intervals)
@@ -215,8 +217,8 @@ fn mark_doubts(edit links: List<Link>, intervals: [Interval]) {
     is_shifted = links.get(index + 1) is some(next)
       and next.description.position is :crowded
       and (next.is_doubtful or next.interval == current.interval)
-    links[index].is_doubtful =
-      current.description.position is :adrift or (current.had_choice and (runs_out or is_shifted))
+    links[index].is_doubtful = current.description.position is :fragment | :adrift
+      or (current.had_choice and (runs_out or is_shifted))
   }
 }
 
@@ -236,8 +238,12 @@ fn mark_spares(edit links: List<Link>, intervals: [Interval]) {
   var run_start = 0, settled = 0
   for index in 1..links.size {
     invariant same_but_for_marks(links, old links) and 0 <= run_start <= settled < index
-    invariant run_start == 0 or (old links)[run_start].description.position is not :crowded
-    invariant every i in run_start + 1..index { (old links)[i].description.position is :crowded }
+    invariant run_start == 0
+      or (old links)[run_start].description.position is not :crowded | :fragment
+    invariant every i in run_start + 1..index {
+      (old links)[i].description.position is :crowded | :fragment
+    }
+
     invariant every i in settled + 1..index { not is_spare(old links, intervals, i) }
     invariant every i in 0..links.size {
       links[i].is_doubtful
@@ -247,7 +253,7 @@ fn mark_spares(edit links: List<Link>, intervals: [Interval]) {
 
     interval = links[index].interval
     is_resumed = intervals[interval].material is :rock(_) and not is_new[interval]
-    if links[index].description.position is not :crowded {
+    if links[index].description.position is not :crowded | :fragment {
       run_start = index
       settled = index
     } else if is_resumed or interval == links[index - 1].interval {
