@@ -212,13 +212,15 @@ fn mark_doubts(edit links: List<Link>, intervals: [Interval]) {
   described = Set.of(links.map(each_link => each_link.interval))
   for index in reverse 0..links.size {
     current = copy links[index]
-    runs_out = current.interval < current.beside
+    runs_out = current.had_choice
+      and current.interval < current.beside
       and not described.has(first_set(is_new, current.interval + 1, current.beside))
     is_shifted = links.get(index + 1) is some(next)
       and next.description.position is :crowded
       and (next.is_doubtful or next.interval == current.interval)
     links[index].is_doubtful = current.description.position is :fragment | :adrift
-      or (current.had_choice and (runs_out or is_shifted))
+      or runs_out
+      or (current.had_choice and is_shifted)
   }
 }
 
