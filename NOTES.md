@@ -4,13 +4,26 @@
 - **Should the exception to the rule for spare descriptions apply when a run opens with an `@` depth
   further down?** The descriptions that start beside that deeper layer can then go to layers above
   it, and be displaced without a mark, which falls short of rule 7. We apply the exception as it was
-  given, and README.md lists this among what can go unmarked.
+  given, and README.md lists this among what can go unmarked. For example, below sandstone, shale and
+  coal, limestone has `* Joint`, `* Dark shale`, `* Bright coal` and `* Gray limestone` beside it, all
+  pushed down by a note with an `@` depth in the limestone. Three go to the wrong layer, and none is
+  marked. We'd end the exception once any description in the run goes to another layer than the
+  first did. That would only add marks, and only in such runs.
 - **Should a page's first label be taken as exact, when it may have been rounded?** We measure the
   page from it. At 1 m per 3 rows, a first label of 0.333 puts a later row that's labeled 1.000 at
   0.999, and an unlabeled row above it is refused for being above 0 m. A specimen can then reach
   under a millimeter into where a fractured row really was, which falls short of rule 2. If the
   scale comes from rounded labels too, the error grows below the last one. Allowing for rounding in
-  every label would cost a millimeter of rock beside every fracture and gap.
+  every label would cost a millimeter of rock beside every fracture and gap. The larger error needs
+  more than that: with only the labels 0.000 and 0.333 and no `Scale:` line, a fracture 60 rows down
+  is listed 20 mm too high. We could refuse a page that runs far past its labels without such a line.
+- **Should empty rows at the foot or top of a page end a description?** We take them for padding, so
+  that a description can cross them. If a log uses no stars, a new description at the top of a page is
+  then joined to the last one, with no mark, which falls short of rule 6. Ending it there would split
+  each description that really does cross a padded page's end.
+- **Should text be kept whole where it runs on over skipped depth?** We split it there and mark the
+  second part, as a page may have been lost. We do so even if blank rows account for all of that
+  depth, which falls short of rule 6. To tell the two apart, we'd have to go by blank pages' labels.
 
 ## Rules that must always hold
 1. Layers and gaps cover the logged depth exactly, in whole millimeters, without overlap.
@@ -38,7 +51,8 @@
 - A page never takes its scale from an earlier one. A `Scale:` line with no page below it is refused.
 - A row that's marked missing is a gap, even if it shows a rock.
 - A fracture on a row with no rock and no missing mark is refused.
-- A key applies to the whole log, and can't give one pattern to two rocks.
+- A key applies to the whole log, and can't give one pattern to two rocks. A code that's spelled
+  like a name in the key is that rock.
 - A description counts as pushed down if there's at most one empty row between it and the one above.
 - A description that starts above or below a page's drawn rows counts as beside the last drawn row
   above it, for its link and for the exception to the rule for spare descriptions.

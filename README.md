@@ -81,11 +81,11 @@ No.  Top (m)  Bottom (m)  Rock
 - **Any mark** under Fractures or Missing applies to the whole row. Depth that's skipped or left
   blank between drawn rows is listed as a gap that's "not logged".
 - **A description** begins at a `*` or after an empty row, and runs on down the strip, even onto the
-  next page or below the last layer. It belongs to the layer or gap that it starts beside. But if the
-  description above has pushed it down, it goes to the first layer that was passed over without one.
-  Where that's in doubt, it's marked `(?)` and there's a warning. To settle it, begin it with a depth
-  in its layer, as in `* @12.35 Bright, brittle.` Do that too for a note on a joint or a gap, if
-  it's pushed down.
+  next page or below the last layer. Rows with nothing drawn or written at either end of a page are
+  passed over. It belongs to the layer or gap that it starts beside. But if the description above
+  has pushed it down, it goes to the first layer that was passed over without one. Where that's in
+  doubt, it's marked `(?)` and there's a warning. To settle it, begin it with a depth in its layer,
+  as in `* @12.35 Bright, brittle.` Do that too for a note on a joint or a gap, if it's pushed down.
 
 ## When a link is in doubt
 A note that's pushed down can take a layer's place, so that each description after it slips by one.
@@ -109,6 +109,8 @@ A wrong link can still go unmarked:
 - if the slip ends with a description on a gap, where it looks like the gap's own
 - if an `@` depth or more than one empty row ends the run before it reaches a spare description
 - if it comes under the exception above, as it can when a run opens with an `@` depth further down
+- if it has no star and opens a page, so that it's joined to a description that ends the page before
+- if a page is lost and no depth is skipped, as when it's the first or the last that's drawn
 - if it wasn't pushed down, but was written beside the wrong layer or given the wrong depth.
 
 ## What's proved, and what's tested
@@ -116,7 +118,8 @@ The proofs begin once the text has been split into pages and rows, each with its
 marks. They end at the lists that are then printed. For any log that's accepted:
 - Each drawn row keeps its rock, by the key, and its marks. It's put at its exact depth by its own
   page's scale and first label, rounded by less than a millimeter. At a joint between pages, its
-  edge may take in one millimeter more.
+  edge may take in one millimeter more. The rules below go by those depths, so they don't allow for
+  a label that was itself rounded.
 - Layers and gaps run from the top of the first row to the bottom of the last, in whole millimeters,
   with no hole and no overlap, and each shows what its rows show. A blank row between drawn ones on
   a page, or a millimeter between pages that neither touches, is only ever "not logged".
@@ -149,5 +152,6 @@ doubt, and printing, marks and warnings included.
 
 The tests compare the report, or the refusal, with a slow model on random logs, whose pages may meet
 inside a millimeter and have rounded labels. They also look for unmarked wrong links in random logs
-with notes, and run a 12 km log of 1.2 million rows, which takes about a second and 350 MB. The log
-and the report are both held in memory.
+with notes, skipped depth and lost pages, and run a 12 km log of 1.2 million rows, which takes about
+a second and 350 MB. The log and the report are both held in memory, and each specimen takes about
+250 bytes more.

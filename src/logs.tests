@@ -228,6 +228,23 @@ test "a run carries on through text that spills over skipped depth" {
   ]
 }
 
+// NOTES.md asks the owner about this, since three of the links are wrong.
+test "the exception for spare descriptions holds even if the run opens with a depth further down" {
+  log = read_lines([
+    "#",
+    "0    |SST |    /    |       | * Pale,",
+    "1    |SHL |         |       |   fine",
+    "     |COA |         |       | * @5 Stylolite",
+    "     |LST |         |       | * Joint",
+    "     |LST |         |       | * Dark shale",
+    "     |LST |         |       | * Bright coal",
+    "     |LST |         |       | * Gray limestone",
+  ])
+
+  expect log.links.map(link => Int(link.interval)) == [0, 3, 1, 2, 3, 3]
+  expect not log.links.any(link => link.is_doubtful)
+}
+
 test "a spare description below the last row counts as beside the last layer" {
   log = read_lines([
     "#",
