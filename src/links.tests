@@ -80,7 +80,7 @@ test "the exception goes by where the run's first description went, not where it
     (100, :crowded),
     (200, :crowded),
     (300, :crowded),
-  ]) == "0 2 1? 2 2"
+  ]) == "0 2 1? 2? 2?"
 }
 
 test "a description that's taken from beside a gap is in doubt" {

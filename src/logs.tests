@@ -228,8 +228,7 @@ test "a run carries on through text that spills over skipped depth" {
   ]
 }
 
-// NOTES.md asks the owner about this, since three of the links are wrong.
-test "the exception for spare descriptions holds even if the run opens with a depth further down" {
+test "the exception for spare descriptions ends once the run goes to another layer" {
   log = read_lines([
     "#",
     "0    |SST |    /    |       | * Pale,",
@@ -242,7 +241,7 @@ test "the exception for spare descriptions holds even if the run opens with a de
   ])
 
   expect log.links.map(link => Int(link.interval)) == [0, 3, 1, 2, 3, 3]
-  expect not log.links.any(link => link.is_doubtful)
+  expect log.links.map(link => link.is_doubtful) == [false, false, true, true, true, true]
 }
 
 test "a spare description below the last row counts as beside the last layer" {

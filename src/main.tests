@@ -274,6 +274,90 @@ test "a run carries on over a page, and ends where there's room" with scenarios 
   expect_report(log, report, [9, 11])
 }
 
+test "a slip below a note with a depth further down is in doubt" with scenarios {
+  log = """
+    Depth | Rock | Fractures | Missing | Description
+    1.0   | SST  |           |         | * Pale sandstone.
+    1.1   | SST  |           |    X    | * @1.55 Joint in limestone,
+          | SHL  |           |         |   iron stained,
+          | COAL |           |         |   rough.
+          | LST  |           |         | * Core washed out.
+          | LST  |     /     |         | * Dark shale.
+          | LST  |           |         | * Bright coal.
+          | LST  |           |         | * Gray limestone.
+    """
+  report = """
+    Layers and gaps
+    Top (m)  Bottom (m)  Length (mm)  Material        Description
+      1.000       1.100          100  SST             Pale sandstone.
+      1.100       1.200          100  (missing core)
+      1.200       1.300          100  SHL             (?) Core washed out.
+      1.300       1.400          100  COAL            (?) Dark shale.
+      1.400       1.800          400  LST             Joint in limestone, iron stained, rough.
+                                                      (?) Bright coal.
+                                                      (?) Gray limestone.
+
+    Fractures
+    Top (m)  Bottom (m)  Length (mm)
+      1.500       1.600          100
+
+    """
+  expect_report(log, report, [6, 7, 8, 9])
+}
+
+test "a note with a depth further down puts nothing in doubt if none is spare" with scenarios {
+  log = """
+    Depth | Rock | Fractures | Missing | Description
+    1.0   | SST  |           |         | * Pale sandstone.
+    1.1   | SST  |           |         | * @1.45 Joint in limestone,
+          | SHL  |           |         |   iron stained,
+          | COAL |           |         |   rough.
+          | LST  |     /     |         | * Dark shale.
+          | LST  |           |         | * Bright coal.
+          | LST  |           |         | * Gray limestone.
+    """
+  report = """
+    Layers and gaps
+    Top (m)  Bottom (m)  Length (mm)  Material  Description
+      1.000       1.200          200  SST       Pale sandstone.
+      1.200       1.300          100  SHL       Dark shale.
+      1.300       1.400          100  COAL      Bright coal.
+      1.400       1.700          300  LST       Joint in limestone, iron stained, rough.
+                                                Gray limestone.
+
+    Fractures
+    Top (m)  Bottom (m)  Length (mm)
+      1.400       1.500          100
+
+    """
+  expect_report(log, report, [])
+}
+
+test "notes that stay with the layer that their run's depth names aren't in doubt" with scenarios {
+  log = """
+    Depth | Rock | Fractures | Missing | Description
+    1.0   | SST  |           |         | * Pale sandstone.
+    1.1   | SST  |           |         | * @1.2 Gray limestone,
+          | LST  |           |         |   shelly.
+          | LST  |     /     |         | * Joint, clean.
+          | LST  |           |         | * Calcite vein.
+    """
+  report = """
+    Layers and gaps
+    Top (m)  Bottom (m)  Length (mm)  Material  Description
+      1.000       1.200          200  SST       Pale sandstone.
+      1.200       1.500          300  LST       Gray limestone, shelly.
+                                                Joint, clean.
+                                                Calcite vein.
+
+    Fractures
+    Top (m)  Bottom (m)  Length (mm)
+      1.300       1.400          100
+
+    """
+  expect_report(log, report, [])
+}
+
 const example_log: [u8] = embed "../examples/bh7.txt"
 const example_report: [u8] = embed "../examples/bh7.out"
 
