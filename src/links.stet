@@ -44,6 +44,19 @@ spec fn may_be_displaced(links: [Link], intervals: [Interval], index: Int) -> Bo
   }
 }
 
+// Whether a description has a spare one at or below it in its run, and has either moved from where
+// it starts or left the interval of the one before. It doesn't matter what the run opens with.
+spec fn may_have_slipped(links: [Link], intervals: [Interval], index: Int) -> Bool {
+  0 < index < links.size
+    and (links[index].interval != links[index].beside
+      or links[index].interval != links[index - 1].interval)
+    and any first in 0..index {
+      any spare in index..links.size {
+        is_run(links, first, spare) and is_spare(links, intervals, spare)
+      }
+    }
+}
+
 spec fn holds(intervals: [Interval], index: Int, depth: Int) -> Bool {
   0 <= index < intervals.size and intervals[index].top <= depth < intervals[index].bottom
 }
@@ -108,6 +121,13 @@ pub fn link(descriptions: [Description], intervals: [Interval]) -> List<Link> {
           and intervals[found.interval].top < found.description.last_skip {
         found.is_doubtful
       }
+    }
+  }
+
+  // No exception for spare descriptions hides a slip.
+  claim if succeeds {
+    every i in 0..result.size {
+      if may_have_slipped(result, intervals, i) { result[i].is_doubtful }
     }
   }
 

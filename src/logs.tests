@@ -398,6 +398,34 @@ test "a description on the wrong layer is marked, unless the slip ends on a gap"
   }
 }
 
+// The note on the joint is the one too many. Each bed is described, and its text names its rock.
+test "a bed's description on another layer is marked, whatever depth its run opens with" (
+  beds: List<(Few, Few)>,
+  opening_lines: Few,
+  page_rows: Few,
+) {
+  var drawing: List<Text> = ["Top |         |       ", "Top |    /    |       "]
+  var strip: List<Text> = ["* Top", "* Note"]
+  strip.grow_by(opening_lines - 1, "more")
+  strip.push("* Joint")
+  for number, (thickness, description_lines) in beds.first_items(4) {
+    // The text above runs on as far as this bed, so that there's no room to end the run.
+    strip.grow_to(max(drawing.size, strip.size), "more")
+    strip.push("* R{number}")
+    strip.grow_by(description_lines - 1, "more")
+    drawing.grow_by(thickness, "R{number}  |         |       ")
+  }
+
+  for depth in 0..drawing.size {
+    strip[1] = "* @{depth} Note"
+    log = read_strips(drawing, strip, page_rows)
+    for link in log.links[3..] {
+      (rock, _) = link.description.text.cut(' ')
+      expect link.is_doubtful or log.intervals[link.interval].material == :rock(rock)
+    }
+  }
+}
+
 const example: [u8] = embed "../examples/bh7.txt"
 
 test "a damaged log is read or refused, and never panics" (damage: List<(u16, u8)>, end: u16?) {
