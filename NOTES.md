@@ -1,14 +1,6 @@
 # Notes
 
 ## Open questions
-- **Should the exception to the rule for spare descriptions apply when a run opens with an `@` depth
-  further down?** The descriptions that start beside that deeper layer can then go to layers above
-  it, and be displaced without a mark, which falls short of rule 7. We apply the exception as it was
-  given, and README.md lists this among what can go unmarked. For example, below sandstone, shale and
-  coal, limestone has `* Joint`, `* Dark shale`, `* Bright coal` and `* Gray limestone` beside it, all
-  pushed down by a note with an `@` depth in the limestone. Three go to the wrong layer, and none is
-  marked. We'd end the exception once any description in the run goes to another layer than the
-  first did. That would only add marks, and only in such runs.
 - **Should a page's first label be taken as exact, when it may have been rounded?** We measure the
   page from it. At 1 m per 3 rows, a first label of 0.333 puts a later row that's labeled 1.000 at
   0.999, and an unlabeled row above it is refused for being above 0 m. A specimen can then reach
@@ -34,7 +26,8 @@
 5. Each page is read at its own scale, and a log whose depths contradict each other is refused.
 6. A description stays whole and goes to the layer that it describes, however far it spills. If
    that layer is in doubt, I'm told.
-7. Where a spill leaves a description to spare, I'm told of each one that it may have displaced.
+7. Where a spill leaves a description to spare, I'm told of each one that it may have displaced,
+   whatever its run opens with.
 8. A mark never changes a link, an interval or a specimen.
 
 ## Other rules

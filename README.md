@@ -94,7 +94,8 @@ A note that's pushed down can take a layer's place, so that each description aft
 - A pushed-down description is **spare** if it goes to the same layer or gap as the one before it, or
   to a rock that resumes below a gap.
 - A spare one is marked, and so is every pushed-down one above it in its run. The exception is any
-  that starts beside the layer or gap that the run's first description went to.
+  that starts beside the layer or gap that the run's first description went to, so long as it and all
+  before it in the run went there too.
 
 A description that's pushed past a whole layer or gap can also be marked where there are too few
 descriptions to go round, or too many. Text that nothing places is marked too, such as the end of a
@@ -108,7 +109,7 @@ A wrong link can still go unmarked:
 - if a note takes the place of a layer that has no description of its own, so that none is spare
 - if the slip ends with a description on a gap, where it looks like the gap's own
 - if an `@` depth or more than one empty row ends the run before it reaches a spare description
-- if it comes under the exception above, as it can when a run opens with an `@` depth further down
+- if it comes under the exception above, but is about something higher than its run's first
 - if it has no star and opens a page, so that it's joined to a description that ends the page before
 - if a page is lost and no depth is skipped, as when it's the first or the last that's drawn
 - if it wasn't pushed down, but was written beside the wrong layer or given the wrong depth.
@@ -139,7 +140,9 @@ These are proved of any descriptions, given where each starts and whether it's p
   starts beside, or if it's pushed down, perhaps to a layer above that no earlier one went to.
 - Text that nothing places is put in doubt, and any other that isn't pushed down never is.
 - A spare description and the pushed-down ones above it in its run are put in doubt, with just the
-  exception above. Putting a description in doubt changes nothing else about any link.
+  exception above. Whatever the run opens with, that never lets off one that has moved from where it
+  starts, or gone to another layer or gap than the one before it.
+- Putting a description in doubt changes nothing else about any link.
 - A pushed-down description that goes back above skipped depth is put in doubt. Finding the skipped
   depth above it is only tested.
 

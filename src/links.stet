@@ -34,11 +34,18 @@ spec fn is_spare(links: [Link], intervals: [Interval], index: Int) -> Bool {
       or resumes(intervals, links[index].interval))
 }
 
-// Whether a description is at or above a spare one in its run, and starts away from the interval
-// that the run's first went to.
+// Whether a description starts beside the interval that its run's first went to, and it and all
+// before it in the run went there too.
+spec fn stays_with(links: [Link], first: Int, index: Int) -> Bool {
+  0 <= first < index < links.size
+    and links[index].beside == links[first].interval
+    and every i in first..index + 1 { links[i].interval == links[first].interval }
+}
+
+// Whether a description is at or above a spare one in its run, and doesn't stay with its first.
 spec fn may_be_displaced(links: [Link], intervals: [Interval], index: Int) -> Bool {
   0 <= index < links.size and any first in 0..index {
-    links[index].beside != links[first].interval and any spare in index..links.size {
+    not stays_with(links, first, index) and any spare in index..links.size {
       is_run(links, first, spare) and is_spare(links, intervals, spare)
     }
   }
@@ -246,7 +253,7 @@ fn mark_doubts(edit links: List<Link>, intervals: [Interval]) {
 
 // A note that's pushed down takes a layer's turn, and each description after it slips by one, until
 // one is left to spare. Any above that in its run could be the note. But one that starts beside the
-// interval that the run began with hasn't been pushed out of it.
+// interval that the run began with hasn't been pushed out of it, until the run goes elsewhere.
 fn mark_spares(edit links: List<Link>, intervals: [Interval]) {
   claim same_but_for_marks(links, old links)
   claim every i in 0..links.size {
@@ -257,13 +264,17 @@ fn mark_spares(edit links: List<Link>, intervals: [Interval]) {
   is_new = new_layers(intervals)
 
   // The marks are final as far as `settled`, so a long run isn't gone over for each spare.
-  var run_start = 0, settled = 0
+  var run_start = 0, settled = 0, has_gone_elsewhere = false
   for index in 1..links.size {
     invariant same_but_for_marks(links, old links) and 0 <= run_start <= settled < index
     invariant run_start == 0
       or (old links)[run_start].description.position is not :crowded | :fragment
     invariant every i in run_start + 1..index {
       (old links)[i].description.position is :crowded | :fragment
+    }
+
+    invariant has_gone_elsewhere == any i in run_start + 1..settled + 1 {
+      (old links)[i].interval != (old links)[run_start].interval
     }
 
     invariant every i in settled + 1..index { not is_spare(old links, intervals, i) }
@@ -278,9 +289,14 @@ fn mark_spares(edit links: List<Link>, intervals: [Interval]) {
     if links[index].description.position is not :crowded | :fragment {
       run_start = index
       settled = index
+      has_gone_elsewhere = false
     } else if is_resumed or interval == links[index - 1].interval {
+      began_with = links[run_start].interval
       for above in settled + 1..index + 1 {
-        if links[above].beside != links[run_start].interval { links[above].is_doubtful = true }
+        if links[above].interval != began_with { has_gone_elsewhere = true }
+        if has_gone_elsewhere or links[above].beside != began_with {
+          links[above].is_doubtful = true
+        }
       }
 
       settled = index
