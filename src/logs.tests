@@ -426,6 +426,123 @@ test "a bed's description on another layer is marked, whatever depth its run ope
   }
 }
 
+// A row may have rock, text, both or neither.
+table Stroke    | has_rock: Bool | opening: Str {
+  empty         | false          | ""
+  rock          | true           | ""
+  words         | true           | "Row"
+  star          | true           | "* Row"
+  spilled_words | false          | "Row"
+  spilled_star  | false          | "* Row"
+}
+
+// Prints pages that skip no depth. Each row has a rock of its own, and its text names that rock.
+fn read_strokes(sheets: [List<Stroke>]) -> StripLog {
+  var lines = List<Text>(), number = 0, depth = 0
+  for sheet in sheets {
+    lines.append(["Scale: 1 m per row", "#"])
+    for row, stroke in sheet {
+      label = if stroke.has_rock { "{depth}" } else { "" }
+      rock = if stroke.has_rock { "{number}" } else { "" }
+      text = if stroke.opening.is_empty() { "" } else { "{stroke.opening} {number}" }
+      lines.push("{label.pad_end(5)}|{rock.pad_end(4)}|         |       |{text}")
+      number += 1
+      if sheet[..row + 1].any(above => above.has_rock)
+          and sheet[row..].any(below => below.has_rock) {
+        depth += 1
+      }
+    }
+  }
+
+  read_lines(lines.map(line => line[..]))
+}
+
+data Passage { row: Int, text: Text, has_star: Bool, is_split_off: Bool }
+
+// Works out where each description begins and ends, from the rules alone.
+fn passages_of(sheets: [List<Stroke>]) -> List<Passage> {
+  var passages = List<Passage>(), number = -1
+
+  // For each row since the last text, whether it's among the empty ones at an end of its page.
+  var between = List<Bool>()
+  for sheet in sheets {
+    for row, stroke in sheet {
+      number += 1
+      if stroke.opening.is_empty() {
+        between.push(
+          sheet[..row + 1].all(above => above is :empty)
+            or sheet[row..].all(below => below is :empty)
+        )
+        continue
+      }
+
+      has_star = stroke.opening.starts_with("*")
+      could_run_on = not passages.is_empty() and not has_star and not between.has(false)
+      if could_run_on
+          and edit passages.last() is some(last)
+          and (last.has_star or between.is_empty()) {
+        last.text.add(" Row {number}")
+      } else {
+        passages.push(Passage {
+          row: number,
+          text: "Row {number}",
+          has_star,
+          is_split_off: could_run_on,
+        })
+      }
+
+      between.clear()
+    }
+  }
+
+  passages
+}
+
+fn expect_passages(sheets: [List<Stroke>]) {
+  log = read_strokes(sheets)
+  passages = passages_of(sheets)
+  strokes = sheets.join([])
+  expect log.links.map(link => link.description.text) == passages.map(passage => passage.text)
+  for index, passage in passages {
+    link = log.links[index]
+    expect (link.description.position is :fragment) == passage.is_split_off
+    if passage.is_split_off {
+      beside = strokes[..passage.row + 1].find_last_where(stroke => stroke.has_rock)
+        else panic("the first row has a rock")
+      expect link.is_doubtful and log.intervals[link.interval].material == :rock("{beside}")
+    }
+  }
+}
+
+type Strokes = List<Stroke> where it.size <= 3
+
+test "only a starred description crosses empty rows, and what's split off is marked" (
+  first: Strokes,
+  rest: List<Strokes>,
+) {
+  expect_passages([[Stroke.rock] + first] + rest.first_items(8))
+}
+
+// Random logs would only sample these.
+test "two texts are joined or split by that rule, whatever two rows and page breaks lie between" {
+  upper: Stroke = each(:words, :star)
+  lower: Stroke = each(:words, :star, :spilled_words)
+  for second in Stroke.all {
+    for third in Stroke.all {
+      rows: List<Stroke> = [upper, second, third, lower]
+      for first_break in 1..=3 {
+        for second_break in first_break..=3 {
+          expect_passages([
+            rows[..first_break],
+            rows[first_break..second_break],
+            rows[second_break..],
+          ])
+        }
+      }
+    }
+  }
+}
+
 const example: [u8] = embed "../examples/bh7.txt"
 
 test "a damaged log is read or refused, and never panics" (damage: List<(u16, u8)>, end: u16?) {
