@@ -9,10 +9,6 @@
   every label would cost a millimeter of rock beside every fracture and gap. The larger error needs
   more than that: with only the labels 0.000 and 0.333 and no `Scale:` line, a fracture 60 rows down
   is listed 20 mm too high. We could refuse a page that runs far past its labels without such a line.
-- **Should empty rows at the foot or top of a page end a description?** We take them for padding, so
-  that a description can cross them. If a log uses no stars, a new description at the top of a page is
-  then joined to the last one, with no mark, which falls short of rule 6. Ending it there would split
-  each description that really does cross a padded page's end.
 - **Should text be kept whole where it runs on over skipped depth?** We split it there and mark the
   second part, as a page may have been lost. We do so even if blank rows account for all of that
   depth, which falls short of rule 6. To tell the two apart, we'd have to go by blank pages' labels.
@@ -29,6 +25,8 @@
 7. Where a spill leaves a description to spare, I'm told of each one that it may have displaced,
    whatever its run opens with.
 8. A mark never changes a link, an interval or a specimen.
+9. Text at the top of a page is never joined to an unstarred description across an empty row. Where
+   it's split off on a guess, I'm told.
 
 ## Other rules
 - Only the rock strip divides layers. A second description beside an unbroken pattern doesn't split
@@ -54,6 +52,10 @@
   or has no star and opens a page that follows skipped depth. A doubt doesn't change the exit code.
 - Such text after skipped depth is listed by itself, with the layer that it starts beside. If it's
   pushed down, it doesn't begin a new run.
+- Text that's split from an unstarred description by empty rows at a page's foot or top is treated
+  the same way. A row that only has a depth label counts as empty, and so do those of a blank page.
+- Text that's split off has no star, even if what it's split from has. If it begins with an `@` that
+  isn't a depth in the log, the log is refused, as for any description.
 - Specimens start at the top of each unbroken piece. The saw's width is left between specimens, but
   not beside a fracture or a gap.
 - A character that can't be seen, such as a zero-width space, counts as blank at either end of a

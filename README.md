@@ -81,11 +81,16 @@ No.  Top (m)  Bottom (m)  Rock
 - **Any mark** under Fractures or Missing applies to the whole row. Depth that's skipped or left
   blank between drawn rows is listed as a gap that's "not logged".
 - **A description** begins at a `*` or after an empty row, and runs on down the strip, even onto the
-  next page or below the last layer. Rows with nothing drawn or written at either end of a page are
-  passed over. It belongs to the layer or gap that it starts beside. But if the description above
-  has pushed it down, it goes to the first layer that was passed over without one. Where that's in
-  doubt, it's marked `(?)` and there's a warning. To settle it, begin it with a depth in its layer,
-  as in `* @12.35 Bright, brittle.` Do that too for a note on a joint or a gap, if it's pushed down.
+  next page or below the last layer. It belongs to the layer or gap that it starts beside. But if the
+  description above has pushed it down, it goes to the first layer that was passed over without one.
+  Where that's in doubt, it's marked `(?)` and there's a warning. To settle it, begin it with a depth
+  in its layer, as in `* @12.35 Bright, brittle.` Do that too for a note on a joint or a gap, if it's
+  pushed down.
+- **At the foot or top of a page,** only a description that begins with a star runs on over rows with
+  nothing drawn or written. Where one with no star would have, the text after those rows is listed by
+  itself, with the layer that it starts beside, and is marked `(?)` unless it begins with an `@`
+  depth. With no such row between them, text runs on from one page to the next, star or no star, and
+  there's no warning. So give a star to a new description at the top of a page.
 
 ## When a link is in doubt
 A note that's pushed down can take a layer's place, so that each description after it slips by one.
@@ -110,7 +115,8 @@ A wrong link can still go unmarked:
 - if the slip ends with a description on a gap, where it looks like the gap's own
 - if an `@` depth or more than one empty row ends the run before it reaches a spare description
 - if it comes under the exception above, but is about something higher than its run's first
-- if it has no star and opens a page, so that it's joined to a description that ends the page before
+- if it has no star and opens a page, with no empty row between it and a description that ends the
+  page before, so that the two are joined
 - if a page is lost and no depth is skipped, as when it's the first or the last that's drawn
 - if it wasn't pushed down, but was written beside the wrong layer or given the wrong depth.
 

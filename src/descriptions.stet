@@ -8,6 +8,7 @@ pub data Cell {
   line: Int,
   text: Text,
   depth: Depth?,                        // It's none above or below all that a page draws.
+  is_padding: Bool = false,             // It's among the empty rows at a page's top or foot.
   follows_skipped_depth: Bool = false,  // The page before this row may have been lost.
   last_skip: Depth = 0,                 // Where the pages last began to skip depth, down to here.
 }
@@ -16,7 +17,7 @@ pub type Position =
   | stated(Depth)  // It gives the depth that it's about.
   | free           // There was room above it, so it starts where its writer wanted it.
   | crowded        // The description above may have pushed it down.
-  | fragment       // It's crowded too, but may be the end of a description from a lost page.
+  | fragment       // It's crowded too, but may be the end of a description from an earlier page.
   | adrift         // Nothing shows what it belongs to.
 
 // `depth` is that of the drawn row that it starts beside, or else of the last one above it.
@@ -30,10 +31,17 @@ pub data Description {
 }
 
 // A description begins at a star or after an empty row, and takes in the lines that follow, even on
-// the next page. `log_top` stands in for the depth of any text above the first drawn row.
+// the next page. Only one with a star runs on over padding, since any other may have been ended by
+// it. `log_top` stands in for the depth of any text above the first drawn row.
 pub fn gather(cells: [Cell], log_top: Depth) -> List<Description> {
   var descriptions = List<Description>(), depth = log_top, empty_rows = 0
+  var last_has_star = false, follows_padding = false
   for cell in cells {
+    if cell.is_padding {
+      follows_padding = true
+      continue
+    }
+
     depth = cell.depth else depth
     if cell.text.is_empty() {
       empty_rows += 1
@@ -41,7 +49,9 @@ pub fn gather(cells: [Cell], log_top: Depth) -> List<Description> {
     }
 
     is_starred = cell.text.starts_with("*")
-    may_be_a_fragment = cell.follows_skipped_depth and not is_starred
+    is_cut_off =
+      follows_padding and empty_rows == 0 and not descriptions.is_empty() and not last_has_star
+    may_be_a_fragment = (cell.follows_skipped_depth or is_cut_off) and not is_starred
     carries_on = empty_rows == 0 and not is_starred and not may_be_a_fragment
     if carries_on and edit descriptions.last() is some(last) {
       if not last.text.is_empty() { last.text.add(" ") }
@@ -65,9 +75,12 @@ pub fn gather(cells: [Cell], log_top: Depth) -> List<Description> {
         position,
         last_skip: cell.last_skip,
       })
+
+      last_has_star = is_starred
     }
 
     empty_rows = 0
+    follows_padding = false
   }
 
   for edit description in descriptions { read_stated_depth(edit description) }

@@ -102,21 +102,21 @@ fn add_row(edit core: Core, row: Row, line: Int) {
   }
 }
 
-// Leaves out the empty rows at each end of the page, so that a description can cross them.
 fn description_cells(
   page: Page,
   row_depths: [Depth?],
   follows_skipped_depth: Bool,
   last_skip: Depth,
 ) -> List<Cell> {
-  first = page.rows.find_where(row => not row.is_empty()) else return []
-  last = page.rows.find_last_where(row => not row.is_empty()) else panic("a row isn't empty")
+  first = page.rows.find_where(row => not row.is_empty()) else page.rows.size
+  last = page.rows.find_last_where(row => not row.is_empty()) else -1
   var cells = List<Cell>()
-  for index in first..=last {
+  for index in 0..page.rows.size {
     cells.push(Cell {
       line: page.rows[index].line,
       text: page.rows[index].description,
       depth: row_depths[index],
+      is_padding: index < first or index > last,
       follows_skipped_depth: follows_skipped_depth and index == first,
       last_skip,
     })

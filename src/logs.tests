@@ -228,6 +228,36 @@ test "a run carries on through text that spills over skipped depth" {
   ]
 }
 
+test "a run carries on through text that's split off by an empty row" {
+  log = read_lines([
+    "#",
+    "0    |SST |    /    |       | Pale",
+    "1    |SHL |         |       |",
+    "     |COA |         |       | Joint",
+    "     |    |         |       |",
+    "#",
+    "3    |COA |         |       | Dark shale",
+    "4    |COA |         |       |",
+    "     |COA |         |       | Bright coal",
+  ])
+
+  expect described(log)
+    == [(0, "Pale", false), (1, "Joint", true), (2, "Dark shale", true), (2, "Bright coal", true)]
+}
+
+test "an @ depth doesn't carry a description over an empty row, as a star does" {
+  log = read_lines([
+    "#",
+    "0    |SST |         |       | @0 Pale",
+    "1    |    |         |       |",
+    "#",
+    "1    |SHL |         |       | Dark",
+    "2    |SHL |         |       |",
+  ])
+
+  expect described(log) == [(0, "Pale", false), (1, "Dark", true)]
+}
+
 test "the exception for spare descriptions ends once the run goes to another layer" {
   log = read_lines([
     "#",
