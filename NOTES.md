@@ -56,6 +56,8 @@
   the same way. A row that only has a depth label counts as empty, and so do those of a blank page.
 - Text that's split off has no star, even if what it's split from has. If it begins with an `@` that
   isn't a depth in the log, the log is refused, as for any description.
+- Text that's split off on a guess isn't counted when telling whether there are too few descriptions
+  to go round, as it may be just the end of one.
 - Specimens start at the top of each unbroken piece. The saw's width is left between specimens, but
   not beside a fracture or a gap.
 - A character that can't be seen, such as a zero-width space, counts as blank at either end of a

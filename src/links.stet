@@ -236,7 +236,13 @@ fn mark_doubts(edit links: List<Link>, intervals: [Interval]) {
   }
 
   is_new = new_layers(intervals)
-  described = Set.of(links.map(each_link => each_link.interval))
+
+  // A fragment may be just the end of another description, so its layer may still have none.
+  var described = Set<Size>()
+  for found in links {
+    if found.description.position is not :fragment { described.add(found.interval) }
+  }
+
   for index in reverse 0..links.size {
     current = copy links[index]
     runs_out = current.had_choice

@@ -40,6 +40,11 @@ test "too few crowded descriptions are all in doubt" {
   expect linked("abcddd", [(0, :free), (300, :crowded), (400, :crowded)]) == "0 1? 2?"
 }
 
+test "a fragment doesn't make up for a description that's lacking" {
+  expect linked("abcc", [(0, :free), (200, :crowded), (300, :crowded)]) == "0 1 2"
+  expect linked("abcc", [(0, :free), (200, :crowded), (300, :fragment)]) == "0 1? 2?"
+}
+
 test "one too many is in doubt, and so is the one that may be about a gap" {
   expect linked("axbbb", [(0, :free), (200, :crowded), (300, :crowded)]) == "0 2? 2?"
 }

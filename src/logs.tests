@@ -245,6 +245,22 @@ test "a run carries on through text that's split off by an empty row" {
     == [(0, "Pale", false), (1, "Joint", true), (2, "Dark shale", true), (2, "Bright coal", true)]
 }
 
+test "a description stays in doubt when its own end is split off beside the next layer" {
+  log = read_lines([
+    "#",
+    "0    |SST |         |       | Pale,",
+    "1    |SHL |         |       | fine",
+    "     |COA |         |       |",
+    "     |COA |         |       | Bright",
+    "     |    |         |       |",
+    "#",
+    "4    |COA |         |       | coal",
+    "5    |COA |         |       |",
+  ])
+
+  expect described(log) == [(0, "Pale, fine", false), (1, "Bright", true), (2, "coal", true)]
+}
+
 test "an @ depth doesn't carry a description over an empty row, as a star does" {
   log = read_lines([
     "#",
