@@ -464,6 +464,27 @@ test "text runs on to the next page if it began with a star, or crosses no empty
   expect_report(log, report, [])
 }
 
+test "a tab in a description counts as a space" with scenarios {
+  log = """
+    Depth | Rock | Fractures | Missing | Description
+    1.0   | SST  |           |         | * Pale\tsandstone,
+    1.1   | SHL  |           |         | \tfine.
+          | COAL |           |         | *\t@1.1\tDark shale.
+          | COAL |           |         | * @1.2\tBright coal.
+    """
+  report = """
+    Layers and gaps
+    Top (m)  Bottom (m)  Length (mm)  Material  Description
+      1.000       1.100          100  SST       Pale sandstone, fine.
+      1.100       1.200          100  SHL       Dark shale.
+      1.200       1.400          200  COAL      Bright coal.
+
+    No fractures
+
+    """
+  expect_report(log, report, [])
+}
+
 const example_log: [u8] = embed "../examples/bh7.txt"
 const example_report: [u8] = embed "../examples/bh7.out"
 
