@@ -684,3 +684,17 @@ test "a character that can't be seen changes nothing, at the edge of a line, a s
     }
   }
 }
+
+fn read_description(text: Str) -> StripLog {
+  read_lines(["#", "0    |SST |         |       |{text}", "1    |SHL |         |       |"])
+}
+
+test "a description reads the same whichever of its spaces are tabs" {
+  spaced = each(" * Dark  shale ", "* @1.5 Dark shale", "@1.5  Dark", "Dips @ 45 | 50")
+  var tabbed = ""
+  for character in spaced.chars {
+    if character == ' ' { tabbed.add(each(" ", "\t")) } else { tabbed.push_char(character) }
+  }
+
+  expect read_description(tabbed).links == read_description(spaced).links
+}

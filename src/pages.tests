@@ -28,6 +28,11 @@ test "bars line up as they do on a screen" {
   expect only_row("      | 砂岩 |     \u{2571}     |         |").pattern == "砂岩"
 }
 
+test "a tab inside a pattern or a rock's name is kept" {
+  expect only_row("      | ..\t.. |           |         |").pattern == "..\t.."
+  expect parse("Key: Red\tmarl = ##").key.get("##") == "Red\tmarl"
+}
+
 test "a stated scale is for the next page alone" {
   pages = parse("Hole 7\r\nSCALE: 5 mm per row\r\n{heading}\r\n{rock_row}\r\n{heading}\r\n").pages
   expect pages.map(page => page.scale) == [some(Scale { millimeters: 5, rows: 1 }), none]
