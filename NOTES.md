@@ -62,5 +62,6 @@
   not beside a fracture or a gap.
 - A character that can't be seen, such as a zero-width space, counts as blank at either end of a
   line, a strip or a name. So it's never a rock or a mark by itself.
+- Each tab inside a description counts as one space.
 - A log has to be UTF-8, with lines that end in LF or CR LF. Any other line break inside a line is
   refused, except a form feed.

@@ -170,5 +170,12 @@ fn parse_row(line: Int, text: Str, bars: [Int]) -> PrintedRow {
     fail problems.at(line, "this row has a fracture, but no rock and no missing core")
   }
 
-  PrintedRow { line, label, pattern, is_fractured, is_missing, description }
+  PrintedRow {
+    line,
+    label,
+    pattern,
+    is_fractured,
+    is_missing,
+    description: description.replace("\t", " "),
+  }
 }
