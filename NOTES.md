@@ -1,19 +1,12 @@
 # Notes
 
 ## Open questions
-- **Should a page's first label be taken as exact, when it may have been rounded?** We measure the
-  page from it. At 1 m per 3 rows, a first label of 0.333 puts a later row that's labeled 1.000 at
-  0.999, and an unlabeled row above it is refused for being above 0 m. A specimen can then reach
-  under a millimeter into where a fractured row really was, which falls short of rule 2. If the
-  scale comes from rounded labels too, the error grows below the last one. Allowing for rounding in
-  every label would cost a millimeter of rock beside every fracture and gap. The larger error needs
-  more than that: with only the labels 0.000 and 0.333 and no `Scale:` line, a fracture 60 rows down
-  is listed 20 mm too high. We could refuse a page that runs far past its labels without such a line.
-- **Should text be kept whole where it runs on over skipped depth?** We split it there and mark the
-  second part, as a page may have been lost. We do so even if blank rows account for all of that
-  depth, which falls short of rule 6. To tell the two apart, we'd have to go by blank pages' labels.
+None.
 
 ## Rules that must always hold
+A page's first label is taken as exact, and so is its last where there's no `Scale:` line. A row's
+depth, in every rule, is the one that those give. No rock is spent on a label's having been rounded.
+
 1. Layers and gaps cover the logged depth exactly, in whole millimeters, without overlap.
 2. No specimen includes a fracture, missing core or a change of rock. A fracture mark rules out the
    entire depth covered by its row.
@@ -21,7 +14,7 @@
 4. I'm offered as many specimens as the sound rock can give.
 5. Each page is read at its own scale, and a log whose depths contradict each other is refused.
 6. A description stays whole and goes to the layer that it describes, however far it spills. If
-   that layer is in doubt, I'm told.
+   that layer is in doubt, I'm told. It's only split at skipped depth or by rule 9, and then I'm told.
 7. Where a spill leaves a description to spare, I'm told of each one that it may have displaced,
    whatever its run opens with.
 8. A mark never changes a link, an interval or a specimen.
@@ -50,8 +43,9 @@
 - A rock that resumes below a gap is listed as a new layer, and doesn't repeat the description.
 - Text is in doubt if it starts above or below a page's drawn rows without having been pushed there,
   or has no star and opens a page that follows skipped depth. A doubt doesn't change the exit code.
-- Such text after skipped depth is listed by itself, with the layer that it starts beside. If it's
-  pushed down, it doesn't begin a new run.
+- Text that runs on over skipped depth is split there, even where blank rows account for that depth.
+- Unstarred text that opens a page after skipped depth is listed by itself, with the layer that it
+  starts beside. If it's pushed down, it doesn't begin a new run.
 - Text that's split from an unstarred description by empty rows at a page's foot or top is treated
   the same way. A row that only has a depth label counts as empty, and so do those of a blank page.
 - Text that's split off has no star, even if what it's split from has. If it begins with an `@` that

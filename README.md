@@ -76,6 +76,12 @@ No.  Top (m)  Bottom (m)  Rock
 - **Depth** is in meters, and a label gives the top of its row. A page needs two labels, or one label
   and a line above its heading such as `Scale: 50 mm per row` or `Scale: 1 m per 3 rows`. Every label
   has to be less than a millimeter from where the scale puts it, and pages mustn't overlap.
+- **A rounded label** moves the rows, since a page's first label is taken as exact, and so is its last
+  if there's no `Scale:` line. With that line, every row is off by as much as the first label is.
+  Without it, the scale is off too, so the error grows with each row beyond the labels. At 1 m per 3
+  rows, with only the labels 0.000 and 0.333, a fracture 60 rows down is listed 20 mm too high, and a
+  specimen may take in part of it. To avoid that, give each page a `Scale:` line and a first label
+  that's exact.
 - **Rock** is drawn on every row, as a pattern or a code. A different pattern is a different rock,
   unless `Key:` lines give both the same name.
 - **Any mark** under Fractures or Missing applies to the whole row. Depth that's skipped or left
@@ -161,6 +167,7 @@ doubt, and printing, marks and warnings included.
 
 The tests compare the report, or the refusal, with a slow model on random logs, whose pages may meet
 inside a millimeter and have rounded labels. They also look for unmarked wrong links in random logs
-with notes, skipped depth and lost pages, and run a 12 km log of 1.2 million rows, which takes about
-a second and 350 MB. The log and the report are both held in memory, and each specimen takes about
-250 bytes more.
+with notes, `@` depths, skipped depth and lost pages, and compare where text is joined or split at a
+page break with another model. They run a 12 km log of 1.2 million rows, which takes about a second
+and 350 MB. The log and the report are both held in memory, and each specimen takes about 250 bytes
+more.

@@ -111,6 +111,15 @@ test "a page's first label is taken as exact, even if it was rounded" {
   expect read_lines(page + ["     |SST |         |       |"] + rows) fails Problem { line: 3, .. }
 }
 
+test "a rounded last label's error grows down the page, unless there's a Scale line" {
+  var page: List<Str> = ["#", "0.000|SST |         |       |", "0.333|SST |         |       |"]
+  page.grow_by(58, "     |SST |         |       |")
+  page.push("     |SST |    /    |       |")
+  expect intervals.fracture_zones(read_lines(page).core)[0].top == 19_980
+  page.insert(0, "Scale: 1 m per 3 rows")
+  expect intervals.fracture_zones(read_lines(page).core)[0].top == 20_000
+}
+
 test "a log with no core is refused" {
   expect read_lines([each("", "A title", "#")]) fails Problem { line: 1, .. }
 }
@@ -169,6 +178,19 @@ test "text that may be left from a lost page is in doubt" {
     "#",
     "8    |SHL |         |       |   and coarse",
     "9    |SHL |         |       |",
+  ])
+
+  expect described(log) == [(0, "Pale,", false), (2, "and coarse", true)]
+}
+
+test "text is split at skipped depth, even if blank rows account for that depth" {
+  log = read_lines([
+    "#",
+    "0    |SST |         |       | * Pale,",
+    "1    |    |         |       |",
+    "#",
+    "2    |SHL |         |       |   and coarse",
+    "3    |SHL |         |       |",
   ])
 
   expect described(log) == [(0, "Pale,", false), (2, "and coarse", true)]
