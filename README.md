@@ -121,8 +121,8 @@ A wrong link can still go unmarked:
 - if the slip ends with a description on a gap, where it looks like the gap's own
 - if an `@` depth or more than one empty row ends the run before it reaches a spare description
 - if it comes under the exception above, but is about something higher than its run's first
-- if it has no star and opens a page, with no empty row between it and a description that ends the
-  page before, so that the two are joined
+- if it has no star and opens a page, and is joined to a description that ends the page before,
+  because that one has a star or there's no empty row between them
 - if a page is lost and no depth is skipped, as when it's the first or the last that's drawn
 - if it wasn't pushed down, but was written beside the wrong layer or given the wrong depth.
 
