@@ -125,7 +125,10 @@ pub proof fn one_more_page(
       rounded_down(page, start_of(page)) <= rounded_down(page, index)
         and rounded_up(page, index) <= rounded_up(page, end_of(page))
     } by {
+      // Depth grows from the page's top to this row.
       drawings.descends(page, start_of(page), index)
+
+      // It grows from there to the page's foot too.
       drawings.descends(page, index, end_of(page))
     }
 
@@ -147,6 +150,7 @@ pub proof fn one_more_page(
       is_filler(after[at])
         or every depth in after[at].top.above..after[at].bottom.below { is_reached(now, depth) }
     } by {
+      // A row below the joint is one of this page's own, so the page reaches it.
       prove if at > base { shows(after[at], page, start_of(page) + at - base, key) }
     }
   }

@@ -68,6 +68,7 @@ pub fn propose(core: Core, length: Length, kerf: Depth) -> List<Piece> {
         every depth in done.top..done.bottom - length + 1 { is_taken(specimens, kerf, depth) }
       }
 
+      // No depth in this piece has been passed over.
       invariant every depth in piece.top..top { is_taken(specimens, kerf, depth) }
 
       specimens.push(Piece { top, bottom: top + length, rock: piece.rock })
