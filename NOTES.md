@@ -11,7 +11,7 @@ depth, in every rule, is the one that those give. No rock is spent on a label's 
 2. No specimen includes a fracture, missing core or a change of rock. A fracture mark rules out the
    entire depth covered by its row.
 3. Every specimen has the length that I asked for, and no two share any rock.
-4. I'm offered as many specimens as the sound rock can give.
+4. With `--length`, I'm offered as many specimens as the sound rock can give.
 5. Each page is read at its own scale, and a log whose depths contradict each other is refused.
 6. A description stays whole and goes to the layer that it describes, however far it spills. If
    that layer is in doubt, I'm told. It's only split at skipped depth or by rule 9, and then I'm told.
@@ -20,6 +20,11 @@ depth, in every rule, is the one that those give. No rock is spent on a label's 
 8. A mark never changes a link, an interval or a specimen.
 9. Text at the top of a page is never joined to an unstarred description across an empty row. Where
    it's split off on a guess, I'm told.
+10. Each specimen of an order has its request's length, rock and depths, includes no fracture, gap or
+    change of rock, and is at least a saw's width from every other.
+11. A request never gets more than its count, and is short only if no way of cutting what earlier
+    requests left would give it more.
+12. Adding a request at the end never moves or removes an earlier one's specimens.
 
 ## Other rules
 - Only the rock strip divides layers. A second description beside an unbroken pattern doesn't split
@@ -59,3 +64,15 @@ depth, in every rule, is the one that those give. No rock is spent on a label's 
 - Each tab inside a description counts as one space.
 - A log has to be UTF-8, with lines that end in LF or CR LF. Any other line break inside a line is
   refused, except a form feed.
+- The saw's width around a specimen reaches across a change of rock, and across a fracture or a gap
+  that's narrower than it. It isn't left at a request's From or To.
+- A stretch is measured within the request's depths, and in full, even where its first specimen starts
+  lower to clear the last one that was laid out above it.
+- The log has a rock if it's listed under Material, even if all of it is fractured. A name that's only
+  in the key, or only on rows that are marked missing, is "no such rock", and so is "(missing core)".
+- Spaces around an order's value are ignored both inside and outside its quotes, and so are characters
+  that can't be seen. A tab is a control character wherever it is, and so is a line break in quotes.
+- Empty lines may come before an order's heading, and count when its lines are numbered. The first
+  line at fault is the one that's named.
+- A Count, like a Length, may have a plus sign or leading zeros. One above 2^63 - 1 is refused.
+- An order has to be a file, and not `-`. A warning about a request names that file as well as the line.
