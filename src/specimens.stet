@@ -5,6 +5,9 @@ import ./depths { Depth, Length }
 // A length of one rock, with no fracture and nothing missing.
 pub data Piece { top: Depth, bottom: Depth, rock: Text } where top < bottom
 
+// Specimens of one length, a saw's width apart, from `top` down the piece whose index is `piece`.
+pub data Batch { piece: Size, top: Depth, count: Size }
+
 // Whether the piece lies inside the log, and every row that it touches is its own rock, unbroken.
 spec fn is_sound(core: Core, piece: Piece) -> Bool {
   core.rows.size > 0
@@ -49,32 +52,7 @@ pub fn propose(core: Core, length: Length, kerf: Depth) -> List<Piece> {
   }
 
   pieces = unbroken_pieces(core)
-  var specimens = List<Piece>()
-  for at, piece in pieces {
-    invariant if specimens.last() is some(last) { at > 0 and last.top <= pieces[at - 1].bottom }
-    invariant every done in pieces[..at] {
-      every depth in done.top..done.bottom - length + 1 { is_taken(specimens, kerf, depth) }
-    }
-
-    var top: Int = piece.top
-    if specimens.last() is some(previous) { top = max(top, previous.bottom + kerf) }
-    while top + length <= piece.bottom {
-      invariant is_plan(core, specimens, length, kerf) and piece.top <= top
-      invariant if specimens.last() is some(last) {
-        last.top <= piece.bottom and last.bottom + kerf <= top
-      }
-
-      invariant every done in pieces[..at] {
-        every depth in done.top..done.bottom - length + 1 { is_taken(specimens, kerf, depth) }
-      }
-
-      // No depth in this piece has been passed over.
-      invariant every depth in piece.top..top { is_taken(specimens, kerf, depth) }
-
-      specimens.push(Piece { top, bottom: top + length, rock: piece.rock })
-      top += length + kerf
-    }
-  }
+  specimens = cut(pieces, lay_out(pieces, length, kerf), length, kerf)
 
   prove every plan: List<Piece> {
     if is_plan(core, plan, length, kerf) { plan.size <= specimens.size }
@@ -82,6 +60,34 @@ pub fn propose(core: Core, length: Length, kerf: Depth) -> List<Piece> {
     // Wherever a sound specimen could begin, we've already used that rock.
     prove every other in plan { is_taken(specimens, kerf, other.top) }
     keeps_ahead(specimens, plan, length, kerf, plan.size)
+  }
+
+  specimens
+}
+
+// Fits as many specimens as it can into the pieces, from the top down. It only counts them, so its
+// time doesn't depend on how many there are.
+pub fn lay_out(pieces: [Piece], length: Length, kerf: Depth) -> List<Batch> {
+  var batches = List<Batch>(), next_top = 0
+  for at, piece in pieces {
+    top = max(piece.top, next_top)
+    if top + length > piece.bottom { continue }
+    count = (piece.bottom + kerf - top) / (length + kerf)
+    batches.push(Batch { piece: at, top, count })
+    next_top = top + count * (length + kerf)
+  }
+
+  batches
+}
+
+// Lists each batch's specimens.
+pub fn cut(pieces: [Piece], batches: [Batch], length: Length, kerf: Depth) -> List<Piece> {
+  var specimens = List<Piece>()
+  for batch in batches {
+    for number in 0..batch.count {
+      top = batch.top + number * (length + kerf)
+      specimens.push(Piece { top, bottom: top + length, rock: pieces[batch.piece].rock })
+    }
   }
 
   specimens

@@ -33,3 +33,11 @@ test "the saw has room between specimens, even at a change of rock" {
   expect tops(sketch("aaa"), 98, kerf: 3) == [0, 101, 202]
   expect tops(sketch("abb"), 100, kerf: 3) == [0, 103]
 }
+
+test "specimens are counted without being listed" {
+  pieces = unbroken_pieces(sketch("aXb", 1_000_000_000_000))
+  expect lay_out(pieces, 7, 3) == [
+    Batch { piece: 0, top: 0, count: 100_000_000_000 },
+    Batch { piece: 1, top: 2_000_000_000_000, count: 100_000_000_000 },
+  ]
+}
