@@ -70,8 +70,9 @@ depth, in every rule, is the one that those give. No rock is spent on a label's 
   lower to clear the last one that was laid out above it.
 - The log has a rock if it's listed under Material, even if all of it is fractured. A name that's only
   in the key, or only on rows that are marked missing, is "no such rock", and so is "(missing core)".
-- Spaces around an order's value are ignored both inside and outside its quotes, and so are characters
-  that can't be seen. A tab is a control character wherever it is, and so is a line break in quotes.
+- Spaces around an order's value are ignored both inside and outside its quotes. A character that can't
+  be seen is ignored at either end of the value itself. A quote inside an unquoted value is refused.
+- In an order, a tab is a control character wherever it is, and so is a line break in quotes.
 - Empty lines may come before an order's heading, and count when its lines are numbered. The first
   line at fault is the one that's named.
 - A Count, like a Length, may have a plus sign or leading zeros. One above 2^63 - 1 is refused.
