@@ -110,7 +110,7 @@ proof fn keeps_ahead(ours: [Piece], plan: [Piece], length: Int, kerf: Int, count
 }
 
 // Lists the longest sound pieces, from the top down.
-fn unbroken_pieces(core: Core) -> List<Piece> {
+pub fn unbroken_pieces(core: Core) -> List<Piece> {
   claim every piece in result { is_sound(core, piece) }
   claim every i in 1..result.size { result[i - 1].bottom <= result[i].top }
   claim every other: Piece {
