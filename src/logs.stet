@@ -17,6 +17,10 @@ import ./scales { Label, Ruler }
 
 pub data StripLog { core: Core, intervals: List<Interval>, links: List<Link> }
 
+pub fn StripLog.has_rock(self, name: Str) -> Bool {
+  @intervals.any(interval => interval.material is :rock(listed) and listed == name)
+}
+
 pub fn read(text: Str) -> StripLog {
   // The core holds what the pages draw, and nothing else.
   claim if succeeds and pages.parse(text) returns parsed {

@@ -1,9 +1,11 @@
-// striplog [FILE] [--length MM] [--kerf MM]
+// striplog [FILE] [--length MM | --order FILE] [--kerf MM]
 import cli
 import io
 import system
 import ./depths { Depth, Length }
-import ./logs
+import ./logs { StripLog }
+import ./orders { Request }
+import ./plans
 import ./problems { Problem }
 import ./reports
 
@@ -11,15 +13,19 @@ import ./reports
 data Options {
   file: cli.FileOrDash?,  // the log, or standard input if there's none
   length: Length?,        // propose specimens this many millimeters long
+  order: cli.File?,       // propose specimens for each request in this CSV file
   kerf: Depth = 0,        // leave this many millimeters between specimens, for the saw
-} where length is not none or kerf == 0, "--kerf needs --length"
+}
+  where length is none or order is none, "--order can't be used with --length",
+    length is not none or order is not none or kerf == 0, "--kerf needs --length or --order"
 
 Options is cli.Cli {
-  file as "FILE", length as "-l --length MM", kerf as "-k --kerf MM"
+  file as "FILE", length as "-l --length MM", order as "--order FILE", kerf as "-k --kerf MM"
 }
 
 const bad_log: u8 = 1
 const unreadable_file: u8 = 2
+const bad_order: u8 = 2
 const lost_output: u8 = 3
 
 fn decode(input: [u8]) -> Str {
@@ -34,8 +40,30 @@ fn describe(problem: Problem) -> LogLine {
   "line {problem.line}: {system.unquoted_line(problem.message)}"
 }
 
+fn warn_if_short(order: cli.File, request: Request, found: Size, log: StripLog) {
+  if not plans.is_short(request, found) { return }
+  var message = "found {found.with_noun("specimen")}"
+  if request.count is some(count) { message += " of the {count.with_commas()} wanted" }
+  if request.rock is some(rock) and not log.has_rock(rock) {
+    message += ", as the log has no such rock: {rock}"
+  }
+
+  Log.line("striplog: warning: {order}: {describe(problems.at(request.line, message))}")
+}
+
 fn main() -> u8 {
   options = cli.read<Options>("striplog") catch e { return cli.report(e) }
+  var requests = List<Request>()
+  if options.order is some(order) {
+    requests = orders.parse(io.reader(order.path()).read_all()) catch e {
+      return match e {
+        io.Error(error) => io.report(unreadable_file, "striplog: {error}")
+        Problem(problem) => io.report(bad_order, "striplog: {order}: {describe(problem)}")
+        orders.NoRequest(_) => io.report(bad_order, "striplog: {order}: the order has no request")
+      }
+    }
+  }
+
   input = io.reader_or_stdin(options.file?.path()).read_all() catch e {
     return io.report(unreadable_file, "striplog: {e}")
   }
@@ -55,6 +83,10 @@ fn main() -> u8 {
   var report = reports.listing(log)
   if options.length is some(length) {
     report += "\n{reports.cutting_plan(log, length, options.kerf)}"
+  } else if options.order is some(order) {
+    plan = plans.cut_order(log.core, requests, options.kerf)
+    for at, request in requests { warn_if_short(order, request, plan[at].size, log) }
+    report += "\n{reports.order_plan(requests, plan, options.kerf)}"
   }
 
   io.with_stdout(print => print(report)) catch e {

@@ -4,7 +4,8 @@ import ./cores { Material }
 import ./depths { Depth, Length, meters }
 import ./intervals
 import ./logs { StripLog }
-import ./specimens
+import ./orders { Request }
+import ./specimens { Piece }
 
 const span_headings: List<Text> = ["Top (m)", "Bottom (m)", "Length (mm)"]
 
@@ -63,6 +64,47 @@ pub fn cutting_plan(log: StripLog, length: Length, kerf: Depth) -> Text {
   }
 
   count = proposed.size.with_noun("specimen", "specimens")
-  allowance = if kerf > 0 { ", allowing {kerf} mm for each saw cut" } else { "" }
-  "{count} of {length} mm{allowance}\n{unicode.format_table(rows, [:right, :right, :right])}"
+  "{count} of {length} mm{allowance(kerf)}\n{unicode.format_table(rows, [:right, :right, :right])}"
+}
+
+fn allowance(kerf: Depth) -> Text {
+  if kerf > 0 { ", allowing {kerf} mm for each saw cut" } else { "" }
+}
+
+// `plan` has each request's specimens.
+pub fn order_plan(requests: [Request], plan: [List<Piece>], kerf: Depth) -> Text {
+  require plan.size == requests.size
+
+  "{request_section(requests, plan)}\n{specimen_section(requests, plan, kerf)}"
+}
+
+fn request_section(requests: [Request], plan: [List<Piece>]) -> Text {
+  var rows: List<List<Text>> = [["Test", "Rock", "Length (mm)", "Wanted", "Found"]]
+  for at, request in requests {
+    wanted = request.count.map(count => "{count}") else "all"
+    rock = request.rock else "(any)"
+    rows.push([request.name, rock, "{request.length}", wanted, "{plan[at].size}"])
+  }
+
+  "Order\n{unicode.format_table(rows, [:left, :left, :right, :right, :right])}"
+}
+
+fn specimen_section(requests: [Request], plan: [List<Piece>], kerf: Depth) -> Text {
+  var named = List<(Str, Piece)>()
+  for at, request in requests {
+    for specimen in plan[at] { named.push((request.name, specimen)) }
+  }
+
+  if named.is_empty() { return "No specimens\n" }
+  named.sort_by_int(((_, specimen)) => specimen.top)
+
+  var rows: List<List<Text>> = [["Label"] + span_headings + ["Rock"]], numbers = Map<Text, Int>()
+  for (name, specimen) in named {
+    edit number = numbers.get_or_insert(name, 0)
+    number += 1
+    rows.push(["{name}-{number}"] + span(specimen.top, specimen.bottom) + [specimen.rock])
+  }
+
+  count = named.size.with_noun("specimen", "specimens")
+  "{count}{allowance(kerf)}\n{unicode.format_table(rows, [:left, :right, :right, :right])}"
 }
