@@ -3,6 +3,8 @@
 import server/scenarios { run_command }
 import ./logs
 import ./main as command
+import ./orders
+import ./plans
 import ./reports
 import ./specimens
 
@@ -336,5 +338,126 @@ test "rounded labels open no gap between pages, and mislead the saw by under a m
         expect is_sound or overlap < millimeter
       }
     }
+  }
+}
+
+table Kind | rock: Str {
+  any_rock | ""
+  sand     | "Sand"
+  shale    | "--"
+}
+
+type Offset = Int where 0 <= it <= 40
+
+// The length and the count are each one more than is drawn. To is `reach` + 1 below From.
+data Wish { is_disc: Bool, size: Small, extra: Small?, kind: Kind, from: Offset?, reach: Offset? }
+type Wishes = List<Wish> where 1 <= it.size <= 6
+
+fn Wish.name(self) -> Text {
+  if @is_disc { "Disc" } else { "UCS" }
+}
+
+fn Wish.length(self) -> Int { @size + 1 }
+fn Wish.count(self) -> Int? { @extra.map(extra => extra + 1) }
+fn Wish.wanted(self) -> Text { @count().map(count => "{count}") else "all" }
+fn Wish.to(self) -> Int? { @reach.map(reach => (@from else 0) + reach + 1) }
+
+fn print_order(wishes: [Wish]) -> Text {
+  var text = "Test,Length,Count,Rock,From,To\n"
+  for wish in wishes {
+    from = wish.from.map(depth => in_meters(depth)) else ""
+    to = wish.to().map(depth => in_meters(depth)) else ""
+    text.add("{wish.name()},{wish.length()},{wish.wanted()},{wish.kind.rock},{from},{to}\n")
+  }
+
+  text
+}
+
+data Cut { name: Text, top: Int, bottom: Int }
+
+// Blanks out each millimeter that isn't the request's free rock.
+fn free_rock(depths: [List<Mark?>], wish: Wish, earlier: [Cut], kerf: Int) -> List<List<Mark?>> {
+  List.filled_by(depths.size, at => {
+    is_free = fits(depths, at, 1)
+      and (wish.kind == :any_rock or listed_as(depths[at]) == Text(wish.kind.rock))
+      and (wish.from else 0) <= at < (wish.to() else depths.size)
+      and not earlier.any(cut => cut.top - kerf <= at < cut.bottom + kerf)
+    blank: List<Mark?> = [none]
+    if is_free { depths[at] } else { blank }
+  })
+}
+
+fn stretch_length(free: [List<Mark?>], at: Int) -> Int {
+  var top = at, last = at
+  while top > 0 and fits(free, top - 1, 2) { top -= 1 }
+  while fits(free, last, 2) { last += 1 }
+  last + 1 - top
+}
+
+fn expected_tops(free: [List<Mark?>], wish: Wish, kerf: Int) -> List<Int> {
+  var tops = List<Int>()
+  for top in 0..free.size {
+    if fits(free, top, wish.length()) and tops.all(above => above + wish.length() + kerf <= top) {
+      tops.push(top)
+    }
+  }
+
+  tops.sort_by(top => (stretch_length(free, top), top))
+  if wish.count() is some(count) { tops.truncate(count) }
+  tops
+}
+
+fn expect_order_agrees(pages: [Drawing], wishes: [Wish], kerf: Int) {
+  depths = read_slowly(pages) else return
+  var cuts = List<Cut>(), summary = List<Text>()
+  for wish in wishes {
+    free = free_rock(depths, wish, cuts, kerf)
+    tops = expected_tops(free, wish, kerf)
+    for top in tops {
+      cuts.push(Cut { name: wish.name(), top, bottom: top + wish.length() })
+    }
+
+    // What's found is counted by trying every way of cutting, and not from `tops`.
+    most = most_specimens(free, wish.length(), kerf)
+    found = min(most, wish.count() else most)
+    rock = if wish.kind == :any_rock { "(any)" } else { wish.kind.rock }
+    summary.push("{wish.name()} {rock} {wish.length()} {wish.wanted()} {found}")
+  }
+
+  listed = cuts.sorted_by(cut => cut.top).map(cut => {
+    number = cuts.count(other => other.name == cut.name and other.top <= cut.top)
+    span = "{in_meters(cut.top)} {in_meters(cut.bottom)} {cut.bottom - cut.top}"
+    "{cut.name}-{number} {span} {listed_as(depths[cut.top]) else "?"}"
+  })
+
+  core = logs.read(print(pages)).core
+  requests = orders.parse(print_order(wishes))
+  plan = plans.cut_order(core, requests, kerf)
+  report = reports.order_plan(requests, plan, kerf)
+  expect report.split_text("\n\n").map(section => body(section)) == [summary, listed]
+
+  // Later requests make no difference to earlier ones.
+  for count in 0..requests.size {
+    expect plans.cut_order(core, requests[..count], kerf) == plan[..count]
+  }
+}
+
+test "an order's tables match the model" (sheets: Sheets, wishes: Wishes, kerf: Small) {
+  expect_order_agrees(draw(sheets), wishes, kerf)
+}
+
+type Bed = Mark where it is :sand | :other_sand | :shale | :broken_sand
+type Beds = List<(Bed, Small)> where 3 <= it.size <= 10
+
+// Many random logs are refused, or have too little sound rock for requests to compete over.
+test "so do those of an order from thicker beds" (beds: Beds, wishes: Wishes, kerf: Small) {
+  for height in [RowHeight.one, :thirds] {
+    sheets = beds.map(((bed, extra)) => {
+      marks = List<Mark>.filled(extra + 1, bed)
+      Sheet { skip: :nothing, height, rounding: :down, unlabeled: 0, marks }
+    })
+
+    expect read_slowly(draw(sheets)) is not none
+    expect_order_agrees(draw(sheets), wishes, kerf)
   }
 }
