@@ -39,6 +39,48 @@ spec fn is_taken(specimens: [Piece], kerf: Int, depth: Int) -> Bool {
   any specimen in specimens { specimen.top <= depth < specimen.bottom + kerf }
 }
 
+// Whether `part` lies inside one of the pieces, and is of that piece's rock.
+pub spec fn is_part_of(pieces: [Piece], part: Piece) -> Bool {
+  any piece in pieces {
+    piece.top <= part.top and part.bottom <= piece.bottom and part.rock == piece.rock
+  }
+}
+
+// The depth just below the saw's cut that follows the batch's last specimen.
+spec fn end_of(batch: Batch, length: Int, kerf: Int) -> Int {
+  batch.top + batch.count * (length + kerf)
+}
+
+// Whether each batch fits in its piece, and they go down the hole with room for the saw.
+pub spec fn is_layout(pieces: [Piece], batches: [Batch], length: Int, kerf: Int) -> Bool {
+  every at, batch in batches {
+    batch.piece < pieces.size
+      and pieces[batch.piece].top <= batch.top
+      and end_of(batch, length, kerf) <= pieces[batch.piece].bottom + kerf
+      and every upper in 0..at { end_of(batches[upper], length, kerf) <= batch.top }
+  }
+}
+
+spec fn is_in_a_batch(batches: [Batch], length: Int, kerf: Int, depth: Int) -> Bool {
+  any batch in batches { batch.top <= depth < end_of(batch, length, kerf) }
+}
+
+// Whether the batches take up every depth in the pieces at which a specimen could begin.
+spec fn is_full(pieces: [Piece], batches: [Batch], length: Int, kerf: Int) -> Bool {
+  every piece in pieces {
+    every depth in piece.top..piece.bottom - length + 1 {
+      is_in_a_batch(batches, length, kerf, depth)
+    }
+  }
+}
+
+// Whether these are specimens of one length, which could all be cut from the pieces.
+pub spec fn is_cut_from(pieces: [Piece], plan: [Piece], length: Int, kerf: Int) -> Bool {
+  (every specimen in plan {
+    is_part_of(pieces, specimen) and specimen.bottom - specimen.top == length
+  }) and is_spaced(plan, kerf)
+}
+
 // Cuts specimens from the top down. `kerf` is the width of the saw's cut, which has to fit between
 // each specimen and the next.
 pub fn propose(core: Core, length: Length, kerf: Depth) -> List<Piece> {
@@ -57,9 +99,7 @@ pub fn propose(core: Core, length: Length, kerf: Depth) -> List<Piece> {
   prove every plan: List<Piece> {
     if is_plan(core, plan, length, kerf) { plan.size <= specimens.size }
   } by {
-    // Wherever a sound specimen could begin, we've already used that rock.
-    prove every other in plan { is_taken(specimens, kerf, other.top) }
-    keeps_ahead(specimens, plan, length, kerf, plan.size)
+    prove is_cut_from(pieces, plan, length, kerf)
   }
 
   specimens
@@ -68,8 +108,22 @@ pub fn propose(core: Core, length: Length, kerf: Depth) -> List<Piece> {
 // Fits as many specimens as it can into the pieces, from the top down. It only counts them, so its
 // time doesn't depend on how many there are.
 pub fn lay_out(pieces: [Piece], length: Length, kerf: Depth) -> List<Batch> {
+  proved require is_spaced(pieces, 0)
+
+  claim is_layout(pieces, result, length, kerf)
+  claim is_full(pieces, result, length, kerf)
+
   var batches = List<Batch>(), next_top = 0
   for at, piece in pieces {
+    invariant is_layout(pieces, batches, length, kerf)
+    invariant is_full(pieces[..at], batches, length, kerf)
+    invariant every batch in batches { end_of(batch, length, kerf) <= next_top }
+    invariant if batches.last() is some(last) {
+      at > 0 and last.top <= pieces[at - 1].bottom and next_top == end_of(last, length, kerf)
+    } else {
+      next_top == 0
+    }
+
     top = max(piece.top, next_top)
     if top + length > piece.bottom { continue }
     count = (piece.bottom + kerf - top) / (length + kerf)
@@ -82,11 +136,47 @@ pub fn lay_out(pieces: [Piece], length: Length, kerf: Depth) -> List<Batch> {
 
 // Lists each batch's specimens.
 pub fn cut(pieces: [Piece], batches: [Batch], length: Length, kerf: Depth) -> List<Piece> {
+  proved require is_layout(pieces, batches, length, kerf)
+
+  claim is_cut_from(pieces, result, length, kerf)
+  claim result.size == batches.sum(batch => batch.count)
+  claim every plan: List<Piece> {
+    if is_full(pieces, batches, length, kerf) and is_cut_from(pieces, plan, length, kerf) {
+      plan.size <= result.size
+    }
+  } by {
+    // Wherever a specimen could begin, we've already used that rock.
+    prove every other in plan { is_taken(result, kerf, other.top) }
+    keeps_ahead(result, plan, length, kerf, plan.size)
+  }
+
   var specimens = List<Piece>()
-  for batch in batches {
+  for at, batch in batches {
+    invariant is_cut_from(pieces, specimens, length, kerf)
+    invariant specimens.size == batches[..at].sum(done => done.count)
+    invariant every specimen in specimens {
+      at > 0 and specimen.bottom + kerf <= end_of(batches[at - 1], length, kerf)
+    }
+
+    invariant every depth: Int {
+      if is_in_a_batch(batches[..at], length, kerf, depth) { is_taken(specimens, kerf, depth) }
+    }
+
+    var top: Int = batch.top
     for number in 0..batch.count {
-      top = batch.top + number * (length + kerf)
+      invariant top == batch.top + number * (length + kerf)
+      invariant is_cut_from(pieces, specimens, length, kerf)
+      invariant specimens.size == batches[..at].sum(done => done.count) + number
+      invariant every specimen in specimens { specimen.bottom + kerf <= top }
+      invariant every depth: Int {
+        if is_in_a_batch(batches[..at], length, kerf, depth) or batch.top <= depth < top {
+          is_taken(specimens, kerf, depth)
+        }
+      }
+
+      prove top + length + kerf <= end_of(batch, length, kerf)
       specimens.push(Piece { top, bottom: top + length, rock: pieces[batch.piece].rock })
+      top += length + kerf
     }
   }
 
@@ -112,11 +202,9 @@ proof fn keeps_ahead(ours: [Piece], plan: [Piece], length: Int, kerf: Int, count
 // Lists the longest sound pieces, from the top down.
 pub fn unbroken_pieces(core: Core) -> List<Piece> {
   claim every piece in result { is_sound(core, piece) }
-  claim every i in 1..result.size { result[i - 1].bottom <= result[i].top }
+  claim is_spaced(result, 0)
   claim every other: Piece {
-    if is_sound(core, other) {
-      any piece in result { piece.top <= other.top and other.bottom <= piece.bottom }
-    }
+    if is_sound(core, other) { is_part_of(result, other) }
   }
 
   proof cores.rows_descend(core, core.rows.size)
@@ -130,7 +218,7 @@ pub fn unbroken_pieces(core: Core) -> List<Piece> {
     invariant if 0 < first < core.rows.size { not is_alike(core.rows[first - 1], core.rows[first]) }
     invariant every other: Piece {
       if first > 0 and is_sound(core, other) and other.top < core.rows[first - 1].bottom.above {
-        any piece in pieces { piece.top <= other.top and other.bottom <= piece.bottom }
+        is_part_of(pieces, other)
       }
     }
 
