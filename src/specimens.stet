@@ -9,7 +9,7 @@ pub data Piece { top: Depth, bottom: Depth, rock: Text } where top < bottom
 pub data Batch { piece: Size, top: Depth, count: Size }
 
 // Whether the piece lies inside the log, and every row that it touches is its own rock, unbroken.
-spec fn is_sound(core: Core, piece: Piece) -> Bool {
+pub spec fn is_sound(core: Core, piece: Piece) -> Bool {
   core.rows.size > 0
     and core.rows[0].top.below <= piece.top
     and piece.bottom <= core.rows[core.rows.size - 1].bottom.above
@@ -21,7 +21,7 @@ spec fn is_sound(core: Core, piece: Piece) -> Bool {
 }
 
 // Whether these go down the hole, with room for the saw between any two.
-spec fn is_spaced(specimens: [Piece], kerf: Int) -> Bool {
+pub spec fn is_spaced(specimens: [Piece], kerf: Int) -> Bool {
   every lower in 0..specimens.size {
     every upper in 0..lower { specimens[upper].bottom + kerf <= specimens[lower].top }
   }
@@ -66,7 +66,7 @@ spec fn is_in_a_batch(batches: [Batch], length: Int, kerf: Int, depth: Int) -> B
 }
 
 // Whether the batches take up every depth in the pieces at which a specimen could begin.
-spec fn is_full(pieces: [Piece], batches: [Batch], length: Int, kerf: Int) -> Bool {
+pub spec fn is_full(pieces: [Piece], batches: [Batch], length: Int, kerf: Int) -> Bool {
   every piece in pieces {
     every depth in piece.top..piece.bottom - length + 1 {
       is_in_a_batch(batches, length, kerf, depth)
