@@ -38,6 +38,18 @@ spec fn can_cut(
   }) and is_spaced(found, kerf)
 }
 
+// The pieces that remain once these requests have been served.
+spec fn left_after(core: Core, requests: [Request], kerf: Depth) -> List<Piece> {
+  claim is_spaced(result, 0)
+
+  if requests.last() is some(last) {
+    left = left_after(core, requests[..requests.size - 1], kerf)
+    without(left, serve(left, last, kerf), kerf)
+  } else {
+    specimens.unbroken_pieces(core)
+  }
+}
+
 // Returns each request's specimens, from the top down.
 pub fn cut_order(core: Core, requests: [Request], kerf: Depth) -> List<List<Piece>> {
   claim result.size == requests.size
@@ -51,6 +63,11 @@ pub fn cut_order(core: Core, requests: [Request], kerf: Depth) -> List<List<Piec
     request.count == result[at].size or every other: List<Piece> {
       if can_cut(core, result[..at], request, other, kerf) { other.size <= result[at].size }
     }
+  }
+
+  // What a request gets doesn't depend on those after it.
+  claim every at, request in requests {
+    result[at] == serve(left_after(core, requests[..at], kerf), request, kerf)
   }
 
   var left = specimens.unbroken_pieces(core), plan = List<List<Piece>>()
@@ -68,12 +85,29 @@ pub fn cut_order(core: Core, requests: [Request], kerf: Depth) -> List<List<Piec
       }
     }
 
+    invariant left == left_after(core, requests[..served], kerf)
+    invariant every at, found in plan {
+      found == serve(left_after(core, requests[..at], kerf), requests[at], kerf)
+    }
+
     found = serve(left, request, kerf)
     left = without(left, found, kerf)
     plan.push(found)
   }
 
   plan
+}
+
+// The first requests get the same specimens, whether or not the order goes on after them.
+pub proof fn earlier_specimens_stay(core: Core, requests: [Request], first: Size, kerf: Depth) {
+  require first <= requests.size
+
+  claim if cut_order(core, requests[..first], kerf) returns shorter
+      and cut_order(core, requests, kerf) returns longer {
+    every at in 0..first { longer[at] == shorter[at] }
+  }
+
+  prove every at in 0..first { requests[..first][..at] == requests[..at] }
 }
 
 pub fn is_short(request: Request, found: Size) -> Bool { found < (request.count else 1) }

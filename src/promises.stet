@@ -6,7 +6,9 @@ import ./cores
 import ./depths { Depth, Length }
 import ./drawings { end_of, rounded_down, rounded_up, start_of }
 import ./intervals { FractureZone, Interval }
+import ./orders { Request }
 import ./pages { Document, Page }
+import ./plans
 import ./readings { is_reached }
 import ./specimens { Piece }
 
@@ -44,6 +46,28 @@ pub proof fn specimens_are_sound(text: Str, length: Length, kerf: Depth) {
       and specimens.propose(log.core, length, kerf) returns plan {
     prove every specimen in plan {
       every depth in specimen.top..specimen.bottom { is_reached(document.pages, depth) }
+    } by {
+      cores.rows_cover(log.core, log.core.rows.size, depth)
+    }
+  }
+}
+
+pub proof fn ordered_specimens_are_sound(text: Str, requests: [Request], kerf: Depth) {
+  claim if pages.parse(text) returns document
+      and read(text) returns log
+      and plans.cut_order(log.core, requests, kerf) returns plan {
+    every found in plan {
+      every specimen in found { is_drawn_sound(document, specimen) }
+    }
+  }
+
+  if pages.parse(text) returns document
+      and read(text) returns log
+      and plans.cut_order(log.core, requests, kerf) returns plan {
+    prove every found in plan {
+      every specimen in found {
+        every depth in specimen.top..specimen.bottom { is_reached(document.pages, depth) }
+      }
     } by {
       cores.rows_cover(log.core, log.core.rows.size, depth)
     }
