@@ -76,19 +76,12 @@ pub fn cut_order(core: Core, requests: [Request], kerf: Depth) -> List<List<Piec
     invariant every part: Piece { is_part_of(left, part) == is_left(core, plan, part, kerf) }
     invariant every at, found in plan { can_cut(core, plan[..at], requests[at], found, kerf) }
     invariant every at, found in plan {
-      if requests[at].count is some(count) { found.size <= count }
-    }
-
-    invariant every at, found in plan {
       requests[at].count == found.size or every other: List<Piece> {
         if can_cut(core, plan[..at], requests[at], other, kerf) { other.size <= found.size }
       }
     }
 
     invariant left == left_after(core, requests[..served], kerf)
-    invariant every at, found in plan {
-      found == serve(left_after(core, requests[..at], kerf), requests[at], kerf)
-    }
 
     found = serve(left, request, kerf)
     left = without(left, found, kerf)
@@ -106,8 +99,6 @@ pub proof fn earlier_specimens_stay(core: Core, requests: [Request], first: Size
       and cut_order(core, requests, kerf) returns longer {
     every at in 0..first { longer[at] == shorter[at] }
   }
-
-  prove every at in 0..first { requests[..first][..at] == requests[..at] }
 }
 
 pub fn is_short(request: Request, found: Size) -> Bool { found < (request.count else 1) }
@@ -143,11 +134,7 @@ fn stretches_for(pieces: [Piece], request: Request) -> List<Piece> {
 
   var stretches = List<Piece>()
   for at, piece in pieces {
-    invariant is_spaced(stretches, 0)
     invariant every stretch in stretches { at > 0 and stretch.bottom <= pieces[at - 1].bottom }
-    invariant every part: Piece {
-      is_part_of(stretches, part) == (is_part_of(pieces[..at], part) and suits(request, part))
-    }
 
     if request.rock is some(rock) and rock != piece.rock { continue }
     top = max(piece.top, request.from else piece.top)
@@ -203,17 +190,14 @@ fn without(pieces: [Piece], taken: [Piece], kerf: Depth) -> List<Piece> {
   for at, piece in pieces {
     invariant 0 <= next <= taken.size and is_spaced(left, 0)
     invariant every kept in left { at > 0 and kept.bottom <= pieces[at - 1].bottom }
+
+    // A specimen is only passed once its saw cut can't reach any later piece.
     invariant every passed in taken[..next] {
       at > 0 and passed.bottom + kerf <= pieces[at - 1].bottom
     }
 
-    invariant every part: Piece {
-      is_part_of(left, part) == (is_part_of(pieces[..at], part) and is_clear_of(taken, part, kerf))
-    }
-
     var top: Int = piece.top
     while top < piece.bottom {
-      invariant 0 <= next <= taken.size and piece.top <= top and is_spaced(left, 0)
       invariant every kept in left { kept.bottom <= min(top, piece.bottom) }
       invariant every passed in taken[..next] { passed.bottom + kerf <= min(top, piece.bottom) }
       invariant every part: Piece {

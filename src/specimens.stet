@@ -94,15 +94,7 @@ pub fn propose(core: Core, length: Length, kerf: Depth) -> List<Piece> {
   }
 
   pieces = unbroken_pieces(core)
-  specimens = cut(pieces, lay_out(pieces, length, kerf), length, kerf)
-
-  prove every plan: List<Piece> {
-    if is_plan(core, plan, length, kerf) { plan.size <= specimens.size }
-  } by {
-    prove is_cut_from(pieces, plan, length, kerf)
-  }
-
-  specimens
+  cut(pieces, lay_out(pieces, length, kerf), length, kerf)
 }
 
 // Fits as many specimens as it can into the pieces, from the top down. It only counts them, so its
@@ -115,9 +107,8 @@ pub fn lay_out(pieces: [Piece], length: Length, kerf: Depth) -> List<Batch> {
 
   var batches = List<Batch>(), next_top = 0
   for at, piece in pieces {
-    invariant is_layout(pieces, batches, length, kerf)
+    // The pieces so far have no room for another specimen.
     invariant is_full(pieces[..at], batches, length, kerf)
-    invariant every batch in batches { end_of(batch, length, kerf) <= next_top }
     invariant if batches.last() is some(last) {
       at > 0 and last.top <= pieces[at - 1].bottom and next_top == end_of(last, length, kerf)
     } else {
@@ -152,21 +143,10 @@ pub fn cut(pieces: [Piece], batches: [Batch], length: Length, kerf: Depth) -> Li
 
   var specimens = List<Piece>()
   for at, batch in batches {
-    invariant is_cut_from(pieces, specimens, length, kerf)
-    invariant specimens.size == batches[..at].sum(done => done.count)
-    invariant every specimen in specimens {
-      at > 0 and specimen.bottom + kerf <= end_of(batches[at - 1], length, kerf)
-    }
-
-    invariant every depth: Int {
-      if is_in_a_batch(batches[..at], length, kerf, depth) { is_taken(specimens, kerf, depth) }
-    }
-
     var top: Int = batch.top
     for number in 0..batch.count {
       invariant top == batch.top + number * (length + kerf)
       invariant is_cut_from(pieces, specimens, length, kerf)
-      invariant specimens.size == batches[..at].sum(done => done.count) + number
       invariant every specimen in specimens { specimen.bottom + kerf <= top }
       invariant every depth: Int {
         if is_in_a_batch(batches[..at], length, kerf, depth) or batch.top <= depth < top {
