@@ -6,10 +6,11 @@ where to cut unbroken specimens for testing.
     stet build -o tmp/striplog
     tmp/striplog examples/bh7.txt --length 140 --kerf 3
 
-`--length` is a specimen's length in millimeters. Without it, you just get the intervals. `--kerf`
-is the width of the saw's cut, and is 0 unless you give it. With no file, the log is read from
-standard input. The exit code is 1 for a fault in the log, whose line is named, 2 for a bad option or
-an unreadable file, and 3 if the output couldn't be written.
+`--length` is a specimen's length in millimeters. In its place, `--order FILE` cuts a whole lab
+order. With neither, you just get the intervals. `--kerf` is the width of the saw's cut, and is 0
+unless you give it. With no file, the log is read from standard input. The exit code is 1 for a fault
+in the log, whose line is named, 2 for a bad option, a bad order or an unreadable file, and 3 if the
+output couldn't be written.
 
 That example reads this log:
 
@@ -68,6 +69,60 @@ No.  Top (m)  Bottom (m)  Rock
   4   12.700      12.840  Limestone
   5   12.950      13.090  Limestone
 ```
+
+## Cutting an order
+
+    tmp/striplog examples/bh7.txt --order examples/order.csv --kerf 3
+
+reads the same log, and this order:
+
+```
+Test,Length,Count,Rock,From,To
+UCS,140,2,Sandstone,,
+Triaxial,110,1,Limestone,,
+Disc,27,3,,,
+```
+
+After the layers, gaps and fractures, it prints:
+
+```
+Order
+Test      Rock       Length (mm)  Wanted  Found
+UCS       Sandstone          140       2      2
+Triaxial  Limestone          110       1      1
+Disc      (any)               27       3      3
+
+6 specimens, allowing 3 mm for each saw cut
+Label       Top (m)  Bottom (m)  Length (mm)  Rock
+UCS-1        12.000      12.140          140  Sandstone
+UCS-2        12.143      12.283          140  Sandstone
+Disc-1       12.400      12.427           27  Shale
+Disc-2       12.430      12.457           27  Shale
+Triaxial-1   12.950      13.060          110  Limestone
+Disc-3       13.063      13.090           27  Limestone
+```
+
+An order is CSV as a spreadsheet saves it, in UTF-8, with exactly that heading. Spaces around values
+and lines whose fields are all empty are ignored. Each further line is a request:
+- **Test** is a name, which requests may share. Specimens with one name are numbered down the hole.
+- **Length** is in millimeters.
+- **Count** is a whole number from 1, or `all`.
+- **Rock** is a name exactly as it's listed under Material, or empty for any rock.
+- **From** and **To** are depths in meters, and From has to be less than To. The whole specimen lies
+  between them, and may touch either. An empty one sets no limit.
+
+The order is checked before the log. One that breaks these rules, has a control character in a value
+or has no request is refused, and the file and any line at fault are named.
+
+Requests are served in the file's order, so put the most important first. Each one's free rock is the
+unbroken rock of its kind, within its depths, less earlier specimens and a saw's width above and
+below each. As many specimens as fit are laid out in that, from the top down. If that's more than
+Count, those in the shortest stretches are kept, shallower first on a tie, which saves long pieces
+for later requests. They stay where they were laid out, and the others use no rock.
+
+A request is short if it finds fewer than Count, or none for `all`. It keeps what it found, and gets
+a warning that names its line, and says "no such rock" if the log has none of that name. Later
+requests are still served, and the exit code stays 0.
 
 ## How a log is drawn
 - **A page** begins with the heading above, and ends at a blank line, a ruled line, a form feed or
@@ -140,8 +195,18 @@ marks. They end at the lists that are then printed. For any log that's accepted:
 - A specimen lies inside the log and takes in no such gap. Every row that it touches, by however
   little, is of the specimen's own rock, with no fracture and no missing mark.
 - Each specimen has the requested length, and any two are at least a saw's width apart.
-- No other plan that keeps those rules has more specimens, if the millimeters at a joint count as
-  touched by the rows on both sides.
+- With `--length`, no other plan that keeps those rules has more specimens, if the millimeters at a
+  joint count as touched by the rows on both sides.
+
+For an order, the proofs begin once it has been read into requests. The rules above on specimens
+hold among all of its requests together, and so do these:
+- Each specimen is of its request's rock, and within its depths.
+- A request never gets more than its count. If it gets fewer, or is for `all`, no other way of
+  cutting what earlier requests left would give it more, with joints counted in the same way.
+- Adding requests at the end never moves or removes an earlier one's specimens.
+
+Reading the order, that the specimens kept are those in the shortest stretches, their labels, and
+telling which requests get a warning are only tested.
 
 That each drawn page's labels agree with its scale, and that no two pages overlap by more than
 rounding, is checked on every run. It's proved that no log is accepted unless they do.
@@ -170,4 +235,8 @@ inside a millimeter and have rounded labels. They also look for unmarked wrong l
 with notes, `@` depths, skipped depth and lost pages, and compare where text is joined or split at a
 page break with another model. They run a 12 km log of 1.2 million rows, which takes about a second
 and 350 MB. The log and the report are both held in memory, and each specimen takes about 250 bytes
-more.
+more, or 430 in an order.
+
+Random orders are compared with a slow model too, and the tests cut fifty requests from two 12 km
+logs. An order's time grows with its requests times the log's unbroken pieces. Fifty take about a
+second on 240,000 pieces, and under ten on 1.2 million.
