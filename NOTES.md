@@ -1,7 +1,17 @@
 # Notes
 
 ## Open questions
-None.
+- **What if a repeat shows something that the row it repeats doesn't?** The ticket says to read the
+  log as though that line weren't there, but that could put a specimen through a marked fracture, or
+  lose part of a description. Rules 2 and 6 come first, so such a log is refused, and both lines are
+  named. That's if the repeat:
+  - has a fracture mark, where the earlier page draws sound rock
+  - has text that isn't the earlier row's
+  - with `--length` or `--order`, shows missing core or another rock, where the earlier page draws
+    sound rock. With neither, nothing is cut, so it's listed as the earlier page draws it.
+- **Should a rounded label on a repeat be taken as exact?** It is, since it "still counts" and is its
+  page's first. So copying a row with such a label moves the page as any rounded first label does,
+  and rule 13 can't hold there.
 
 ## Rules that must always hold
 A page's first label is taken as exact, and so is its last where there's no `Scale:` line. A row's
@@ -12,7 +22,8 @@ depth, in every rule, is the one that those give. No rock is spent on a label's 
    entire depth covered by its row.
 3. Every specimen has the length that I asked for, and no two share any rock.
 4. With `--length`, I'm offered as many specimens as the sound rock can give.
-5. Each page is read at its own scale, and a log whose depths contradict each other is refused.
+5. Each page is read at its own scale, and a log whose depths contradict each other is refused. With
+   `--skip-repeats`, a repeat isn't a contradiction.
 6. A description stays whole and goes to the layer that it describes, however far it spills. If
    that layer is in doubt, I'm told. It's only split at skipped depth or by rule 9, and then I'm told.
 7. Where a spill leaves a description to spare, I'm told of each one that it may have displaced,
@@ -25,6 +36,9 @@ depth, in every rule, is the one that those give. No rock is spent on a label's 
 11. A request never gets more than its count, and is short only if no way of cutting what earlier
     requests left would give it more.
 12. Adding a request at the end never moves or removes an earlier one's specimens.
+13. With `--skip-repeats`, copying a page's last row to the top of a page that follows straight on, at
+    the same scale, doesn't change the report.
+14. A log that's accepted without `--skip-repeats` gets the same report with it.
 
 ## Other rules
 - Only the rock strip divides layers. A second description beside an unbroken pattern doesn't split
@@ -77,3 +91,9 @@ depth, in every rule, is the one that those give. No rock is spent on a label's 
   line at fault is the one that's named.
 - A Count, like a Length, may have a plus sign or leading zeros. One above 2^63 - 1 is refused.
 - An order has to be a file, and not `-`. A warning about a request names that file as well as the line.
+- A repeat is told by its exact depths, before they're rounded to millimeters.
+- A repeat's text is the earlier row's if it has the same words, whatever its spaces or its star.
+- Blank rows just below a repeat count as being at the top of their page. A page that draws nothing
+  but a repeat counts as drawing nothing, though it still needs a scale and a label.
+- Rows under 2 mm tall may be drawn again and still pass for a joint between pages. Such a row isn't
+  a repeat, so rule 14 holds there in place of rule 13.
