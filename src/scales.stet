@@ -104,3 +104,20 @@ pub fn Ruler.top_of(self, row: Size) -> Edge? {
 pub fn out_of_range(line: Int) -> problems.Problem {
   problems.at(line, "the page's scale puts this row above 0 m, or too deep to count")
 }
+
+// Whether the tops of two rows, each by its own ruler, are less than a millimeter apart.
+pub fn Ruler.is_level(self, row: Size, other: Ruler, other_row: Size) -> Bool {
+  // Both depths would overflow if they were brought to one denominator, but their fractions don't.
+  (whole, fraction) = @exact_top(row)
+  (other_whole, other_fraction) = other.exact_top(other_row)
+  lead = fraction * other.scale.rows - other_fraction * @scale.rows
+  whole == other_whole
+    or (whole == other_whole + 1 and lead < 0)
+    or (whole == other_whole - 1 and lead > 0)
+}
+
+// Returns the whole millimeters, and the numerator of what's left over the scale's rows.
+fn Ruler.exact_top(self, row: Size) -> (i128, i128) {
+  offset = i128(row - @anchor.row) * @scale.millimeters
+  (offset.floor_div(@scale.rows) + @anchor.depth, offset.floor_mod(@scale.rows))
+}

@@ -46,3 +46,28 @@ test "a row out of range has no depth" {
   expect fit(1, tenths, [label(2, 100)]).top_of(0) is none
   expect fit(1, Scale { millimeters: 1 << 56, rows: 1 }, [label(0, 1)]).top_of(each(1, 999)) is none
 }
+
+test "two rows are level if their exact depths are less than a millimeter apart" {
+  // This ruler's second row is at 333 1/3 mm, and the other's is at `quarters` / 4 mm.
+  ruler = fit(1, thirds, [label(0, 0)])
+  quarters = each(1324..1344)
+  other = fit(1, Scale { millimeters: quarters, rows: 4 }, [label(0, 0)])
+  expect ruler.is_level(1, other, 1) == (1330 <= quarters <= 1337)
+  expect other.is_level(1, ruler, 1) == (1330 <= quarters <= 1337)
+}
+
+test "rows that are just a millimeter apart aren't level" {
+  row = each(0..4)
+  ruler = fit(1, thirds, [label(2, 5000)])
+  expect ruler.is_level(row, ruler, row)
+  expect not ruler.is_level(row, fit(1, thirds, [label(2, each(4999, 5001))]), row)
+}
+
+test "rows are compared exactly at the largest scales" {
+  most = 1 << 56
+  ruler = fit(1, Scale { millimeters: most, rows: most - 1 }, [label(0, most - 9)])
+  other = fit(1, Scale { millimeters: most, rows: most - 2 }, [label(0, most - 8)])
+  expect not ruler.is_level(1, other, 1)
+  expect not ruler.is_level(3, other, 1)
+  expect ruler.is_level(5, other, 3)
+}
