@@ -33,6 +33,23 @@ pub spec fn is_joint(joint: Edge, a: Edge, b: Edge) -> Bool {
 // Whether the row says no more than that its depth wasn't logged.
 pub spec fn is_filler(row: Row) -> Bool { row.material is :not_logged and not row.is_fractured }
 
+// Two pages may round the edge between them differently, so the joint allows for both.
+fn joint_of(upper: Row, lower: Row) -> Edge {
+  Edge {
+    above: min(upper.bottom.above, lower.top.above),
+    below: max(upper.bottom.below, lower.top.below),
+  }
+}
+
+// Whether the row starts too high to be added.
+pub fn Core.overlaps(self, row: Row) -> Bool {
+  previous = @rows.last() else return false
+  joint = joint_of(previous, row)
+  row.top.below < previous.bottom.above
+    or joint.above <= previous.top.above
+    or joint.below > row.bottom.below
+}
+
 // Adds a row at the bottom. Any depth that it skips becomes a row that's not logged.
 pub fn Core.add(edit self, row: Row) {
   claim if succeeds {
@@ -76,18 +93,8 @@ pub fn Core.add(edit self, row: Row) {
     return
   }
 
-  // Two pages may round the edge between them differently, so the joint allows for both.
-  joint = Edge {
-    above: min(previous.bottom.above, row.top.above),
-    below: max(previous.bottom.below, row.top.below),
-  }
-
-  if row.top.below < previous.bottom.above
-      or joint.above <= previous.top.above
-      or joint.below > row.bottom.below {
-    fail Overlap { bottom: previous.bottom }
-  }
-
+  if @overlaps(row) { fail Overlap { bottom: previous.bottom } }
+  joint = joint_of(previous, row)
   @rows[@rows.size - 1] = Row { ..previous, bottom: joint }
   @rows.push(Row { ..row, top: joint })
 }

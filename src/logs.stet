@@ -1,5 +1,5 @@
 // Reads a whole log, by placing each page's rows at their depths.
-part promises
+part promises, repeats
 
 import ./cores { Core, Material, Row }
 import ./depths { Depth, meters }
@@ -21,7 +21,7 @@ pub fn StripLog.has_rock(self, name: Str) -> Bool {
   @intervals.any(interval => interval.material is :rock(listed) and listed == name)
 }
 
-pub fn read(text: Str) -> StripLog {
+pub fn read(text: Str, skips_repeats: Bool = false) -> StripLog {
   // The core holds what the pages draw, and nothing else.
   claim if succeeds and pages.parse(text) returns parsed {
     is_reading(result.core.rows, parsed.pages, parsed.key)
@@ -29,12 +29,21 @@ pub fn read(text: Str) -> StripLog {
 
   claim if succeeds { result.intervals == intervals.layers_and_gaps(result.core) }
 
-  document = pages.parse(text)
+  var document = pages.parse(text), last_drawn: DrawnRow? = none
   var core = Core.new(), cells = List<Cell>(), last_skip: Depth = 0
-  for number, page in document.pages {
+  for number in 0..document.pages.size {
     // The core so far is a true reading of the pages so far.
     invariant is_reading(core.rows, document.pages[..number], document.key)
 
+    if skips_repeats {
+      if last_drawn is some(above) {
+        skip_repeat(edit document.pages[number], above, core, document.key)
+      }
+
+      last_drawn = last_drawn_row(document.pages[number]) else last_drawn
+    }
+
+    page = document.pages[number]
     spec before = core.rows
     first_row = core.rows.size
     row_depths = add_page(edit core, page, document.key)
@@ -116,6 +125,7 @@ fn description_cells(
   last = page.rows.find_last_where(row => not row.is_empty()) else -1
   var cells = List<Cell>()
   for index in 0..page.rows.size {
+    if page.rows[index].is_repeat { continue }
     cells.push(Cell {
       line: page.rows[index].line,
       text: page.rows[index].description,

@@ -1,4 +1,4 @@
-// striplog [FILE] [--length MM | --order FILE] [--kerf MM]
+// striplog [FILE] [--length MM | --order FILE] [--kerf MM] [--skip-repeats]
 import cli
 import io
 import system
@@ -15,12 +15,17 @@ data Options {
   length: Length?,        // propose specimens this many millimeters long
   order: cli.File?,       // propose specimens for each request in this CSV file
   kerf: Depth = 0,        // leave this many millimeters between specimens, for the saw
+  skip_repeats: Bool,     // skip a page's first row if it repeats the last row of the page before
 }
   where length is none or order is none, "--order can't be used with --length",
     length is not none or order is not none or kerf == 0, "--kerf needs --length or --order"
 
 Options is cli.Cli {
-  file as "FILE", length as "-l --length MM", order as "--order FILE", kerf as "-k --kerf MM"
+  file as "FILE",
+  length as "-l --length MM",
+  order as "--order FILE",
+  kerf as "-k --kerf MM",
+  skip_repeats as "--skip-repeats"
 }
 
 const bad_log: u8 = 1
@@ -68,7 +73,7 @@ fn main() -> u8 {
     return io.report(unreadable_file, "striplog: {e}")
   }
 
-  log = logs.read(decode(input)) catch problem {
+  log = logs.read(decode(input), options.skip_repeats) catch problem {
     return io.report(bad_log, "striplog: {describe(problem)}")
   }
 

@@ -707,3 +707,270 @@ test "--order with --length is a bad option" with scenarios {
     expect result.stderr.contains("--order can't be used with --length")
   })
 }
+
+fn expect_refusal(log: Str, arguments: Str, reason: Str) {
+  with_tool(() => {
+    expect run_command(arguments, input: log)
+      == CommandResult { exit_code: 1, stderr: "striplog: {reason}\n" }
+  })
+}
+
+test "a repeat is skipped only with the option, and its label still counts" with scenarios {
+  log = """
+    Key: Sandstone = ::::
+    Key: Shale = ----
+
+    Scale: 100 mm per row
+    Depth | Rock | Fractures | Missing | Description
+    5.0   | ---- |           |         | * Dark gray.
+          | :::: |           |         | * Pale yellow.
+          | :::: |           |         |
+
+    Scale: 100 mm per row
+    Depth | Rock | Fractures | Missing | Description
+    5.2   | :::: |           |         |
+          | :::: |           |         |
+          | :::: |     /     |         |
+          | :::: |           |         |
+    """
+  report = """
+    Layers and gaps
+    Top (m)  Bottom (m)  Length (mm)  Material   Description
+      5.000       5.100          100  Shale      Dark gray.
+      5.100       5.600          500  Sandstone  Pale yellow.
+
+    Fractures
+    Top (m)  Bottom (m)  Length (mm)
+      5.400       5.500          100
+
+    1 specimen of 250 mm
+    No.  Top (m)  Bottom (m)  Rock
+      1    5.100       5.350  Sandstone
+
+    """
+  expect_report(log, report, [], "--skip-repeats --length 250")
+  expect_refusal(
+    log,
+    "--length 250",
+    "line 12: this row starts at 5.200 m, but the log has already reached 5.300 m",
+  )
+}
+
+test "a repeat's text and fracture are listed once" with scenarios {
+  log = """
+    Key: Sandstone = ::::
+    Key: Shale = ----
+
+    Depth | Rock | Fractures | Missing | Description
+    8.0   | :::: |           |         | * Fine, with mica
+          | :::: |           |         |   on the bedding
+    8.2   | :::: |     /     |         |   planes, and
+
+    Depth | Rock | Fractures | Missing | Description
+    8.2   | :::: |     /     |         |   planes, and
+          | :::: |           |         |   some pyrite.
+          | :::: |           |         |
+          | :::: |           |         |
+    8.6   | ---- |           |         | * Laminated.
+    """
+  report = """
+    Layers and gaps
+    Top (m)  Bottom (m)  Length (mm)  Material   Description
+      8.000       8.600          600  Sandstone  Fine, with mica on the bedding planes, and some pyrite.
+      8.600       8.700          100  Shale      Laminated.
+
+    Fractures
+    Top (m)  Bottom (m)  Length (mm)
+      8.200       8.300          100
+
+    3 specimens of 140 mm, allowing 3 mm for each saw cut
+    No.  Top (m)  Bottom (m)  Rock
+      1    8.000       8.140  Sandstone
+      2    8.300       8.440  Sandstone
+      3    8.443       8.583  Sandstone
+
+    """
+  expect_report(log, report, [], "--skip-repeats --length 140 --kerf 3")
+}
+
+test "a description with no star runs on past a repeat, which is still a line of the file"
+    with scenarios {
+  log = """
+    Key: Sandstone = ::::
+    Key: Shale = ----
+
+    Scale: 100 mm per row
+    Depth | Rock | Fractures | Missing | Description
+    2.0   | :::: |           |         | Coarse, with
+          | :::: |           |         | pebbles near
+
+    Scale: 100 mm per row
+    Depth | Rock | Fractures | Missing | Description
+    2.1   | :::: |           |         |
+          | :::: |           |         | the base.
+          | :::: |           |         |
+          | :::: |           |         |
+
+    Scale: 100 mm per row
+    Depth | Rock | Fractures | Missing | Description
+    3.0   | ---- |           |         | and fissile.
+          | ---- |           |         |
+    """
+  report = """
+    Layers and gaps
+    Top (m)  Bottom (m)  Length (mm)  Material      Description
+      2.000       2.500          500  Sandstone     Coarse, with pebbles near the base.
+      2.500       3.000          500  (not logged)
+      3.000       3.200          200  Shale         (?) and fissile.
+
+    No fractures
+
+    """
+  expect_report(log, report, [18], "--skip-repeats")
+}
+
+test "an order is cut from a log where only some pages begin with a repeat" with scenarios {
+  log = """
+    Key: Sandstone = ::::
+    Key: Shale = ----
+
+    Scale: 100 mm per row
+    Depth | Rock | Fractures | Missing | Description
+    10.0  | :::: |           |         | * Red.
+          | :::: |           |         |
+          |      |           |   XXX   | * Washed out.
+
+    Scale: 100 mm per row
+    Depth | Rock | Fractures | Missing | Description
+    10.2  |      |           |   XXX   | * Washed out.
+          | ---- |           |         | * Green.
+
+    Scale: 50 mm per row
+    Depth | Rock | Fractures | Missing | Description
+    10.4  | ---- |           |         |
+          | ---- |           |         |
+
+    Scale: 50 mm per row
+    Depth | Rock | Fractures | Missing | Description
+    10.45 | ---- |           |         |
+          | ---- |           |         |
+          | ---- |           |         |
+    """
+  report = """
+    Layers and gaps
+    Top (m)  Bottom (m)  Length (mm)  Material        Description
+     10.000      10.200          200  Sandstone       Red.
+     10.200      10.300          100  (missing core)  Washed out.
+     10.300      10.600          300  Shale           Green.
+
+    No fractures
+
+    Order
+    Test  Rock   Length (mm)  Wanted  Found
+    UCS   Shale          140       2      2
+    Disc  (any)           27       2      2
+
+    4 specimens, allowing 3 mm for each saw cut
+    Label   Top (m)  Bottom (m)  Length (mm)  Rock
+    Disc-1   10.000      10.027           27  Sandstone
+    Disc-2   10.030      10.057           27  Sandstone
+    UCS-1    10.300      10.440          140  Shale
+    UCS-2    10.443      10.583          140  Shale
+
+    """
+  with_tool(() => {
+    write_file("order.csv", "{order_heading}UCS,140,2,Shale,,\nDisc,27,2,,,\n")
+    expect run_command("--skip-repeats --order order.csv --kerf 3", input: log)
+      == CommandResult { stdout: report }
+  })
+}
+
+test "a repeat's label may be rounded" with scenarios {
+  log = """
+    Key: Sandstone = ::::
+    Key: Shale = ----
+
+    Scale: 1 m per 3 rows
+    Depth | Rock | Fractures | Missing | Description
+    0.000 | :::: |           |         |
+          | :::: |           |         |
+          | :::: |           |         |
+
+    Scale: 1 m per 3 rows
+    Depth | Rock | Fractures | Missing | Description
+    0.667 | :::: |           |         |
+          | :::: |           |         |
+          | ---- |           |         |
+    """
+  report = """
+    Layers and gaps
+    Top (m)  Bottom (m)  Length (mm)  Material   Description
+      0.000       1.333         1333  Sandstone
+      1.333       1.667          334  Shale
+
+    No fractures
+
+    3 specimens of 400 mm
+    No.  Top (m)  Bottom (m)  Rock
+      1    0.000       0.400  Sandstone
+      2    0.400       0.800  Sandstone
+      3    0.800       1.200  Sandstone
+
+    """
+  expect_report(log, report, [], "--skip-repeats --length 400")
+}
+
+test "two rows that are drawn again are still refused" with scenarios {
+  log = """
+    Key: Sandstone = ::::
+    Key: Shale = ----
+
+    Scale: 100 mm per row
+    Depth | Rock | Fractures | Missing | Description
+    5.0   | :::: |           |         |
+          | :::: |           |         |
+          | :::: |           |         |
+
+    Scale: 100 mm per row
+    Depth | Rock | Fractures | Missing | Description
+    5.1   | :::: |           |         |
+          | :::: |           |         |
+          | :::: |           |         |
+    """
+  expect_refusal(
+    log,
+    "--skip-repeats",
+    "line 12: this row starts at 5.100 m, but the log has already reached 5.300 m",
+  )
+}
+
+test "a first row that's half as tall isn't a repeat" with scenarios {
+  log = """
+    Key: Sandstone = ::::
+    Key: Shale = ----
+
+    Scale: 100 mm per row
+    Depth | Rock | Fractures | Missing | Description
+    5.0   | :::: |           |         |
+          | :::: |           |         |
+          | :::: |           |         |
+
+    Scale: 50 mm per row
+    Depth | Rock | Fractures | Missing | Description
+    5.2   | :::: |           |         |
+          | :::: |           |         |
+          | :::: |           |         |
+    """
+  expect_refusal(
+    log,
+    "--skip-repeats",
+    "line 12: this row starts at 5.200 m, but the log has already reached 5.300 m",
+  )
+}
+
+test "--skip-repeats is in the help, and takes no value" with scenarios {
+  with_tool(() => {
+    expect run_command("--help").stdout.contains("--skip-repeats  ")
+    expect run_command("--skip-repeats log") == CommandResult { stdout: short_listing }
+  })
+}
