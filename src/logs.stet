@@ -21,7 +21,7 @@ pub fn StripLog.has_rock(self, name: Str) -> Bool {
   @intervals.any(interval => interval.material is :rock(listed) and listed == name)
 }
 
-pub fn read(text: Str, skips_repeats: Bool = false) -> StripLog {
+pub fn read(text: Str, repeats: Repeats = :refuse) -> StripLog {
   // The core holds what the pages draw, and nothing else.
   claim if succeeds and pages.parse(text) returns parsed {
     is_reading(result.core.rows, parsed.pages, parsed.key)
@@ -35,9 +35,9 @@ pub fn read(text: Str, skips_repeats: Bool = false) -> StripLog {
     // The core so far is a true reading of the pages so far.
     invariant is_reading(core.rows, document.pages[..number], document.key)
 
-    if skips_repeats {
+    if repeats is not :refuse {
       if last_drawn is some(above) {
-        skip_repeat(edit document.pages[number], above, core, document.key)
+        skip_repeat(edit document.pages[number], above, core, document.key, repeats)
       }
 
       last_drawn = last_drawn_row(document.pages[number]) else last_drawn
@@ -207,16 +207,18 @@ fn place(page: Page, index: Size, ruler: Ruler, key: Map<Text, Text>) -> Row {
   top = ruler.top_of(index) else fail scales.out_of_range(printed.line)
   bottom = ruler.top_of(index + 1) else fail scales.out_of_range(printed.line)
 
-  rock = key.get(printed.pattern) else printed.pattern
-
   // A pattern beside a missing mark is only the logger's guess at what was lost.
   material: Material = if printed.is_missing {
     :missing
   } else if printed.is_drawn() {
-    :rock(rock)
+    :rock(rock_of(printed, key))
   } else {
     :not_logged
   }
 
   Row { top, bottom, material, is_fractured: printed.is_fractured }
+}
+
+fn rock_of(printed: PrintedRow, key: Map<Text, Text>) -> Text {
+  key.get(printed.pattern) else printed.pattern
 }

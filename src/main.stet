@@ -3,7 +3,7 @@ import cli
 import io
 import system
 import ./depths { Depth, Length }
-import ./logs { StripLog }
+import ./logs { Repeats, StripLog }
 import ./orders { Request }
 import ./plans
 import ./problems { Problem }
@@ -26,6 +26,11 @@ Options is cli.Cli {
   order as "--order FILE",
   kerf as "-k --kerf MM",
   skip_repeats as "--skip-repeats"
+}
+
+fn Options.repeats(self) -> Repeats {
+  if not @skip_repeats { return :refuse }
+  if @length is none and @order is none { :skip_for_listing } else { :skip_for_cutting }
 }
 
 const bad_log: u8 = 1
@@ -73,7 +78,7 @@ fn main() -> u8 {
     return io.report(unreadable_file, "striplog: {e}")
   }
 
-  log = logs.read(decode(input), options.skip_repeats) catch problem {
+  log = logs.read(decode(input), options.repeats()) catch problem {
     return io.report(bad_log, "striplog: {describe(problem)}")
   }
 

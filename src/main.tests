@@ -974,3 +974,82 @@ test "--skip-repeats is in the help, and takes no value" with scenarios {
     expect run_command("--skip-repeats log") == CommandResult { stdout: short_listing }
   })
 }
+
+// Line 9 repeats line 5, and each has the given strips.
+fn log_with_repeat(original: Str, repeat: Str) -> Text {
+  """
+    Key: SST = ::::
+    Scale: 100 mm per row
+    Depth|Rock|Fractures|Missing|Description
+    1.0  |SST |         |       |
+         |{original}
+
+    Scale: 100 mm per row
+    Depth|Rock|Fractures|Missing|Description
+    1.1  |{repeat}
+         |SST |         |       |
+    """
+}
+
+const sound_row = "SST |         |       |* Pale sand"
+
+test "a repeat is refused if skipping it would lose a fracture or some text" with scenarios {
+  (repeat, added) = each(
+    ("SST |    /    |       |", "a fracture that isn't marked there"),
+    ("SST |         |       |  with mica", "text that isn't there"),
+    ("SST |         |       |* Pale sand, wet", "text that isn't there"),
+  )
+
+  expect_refusal(
+    log_with_repeat(sound_row, repeat),
+    "--skip-repeats {each("", "--length 300")}",
+    "line 9: this row repeats line 5, but shows {added}",
+  )
+}
+
+test "so is one with a star that would begin a description" with scenarios {
+  log = log_with_repeat("SST |         |       |", "SST |         |       |*")
+  expect_refusal(
+    log,
+    "--skip-repeats",
+    "line 9: this row repeats line 5, but shows text that isn't there",
+  )
+}
+
+test "rock that a repeat disputes is listed as it was first drawn, but never cut" with scenarios {
+  (repeat, added) = each(
+    ("SST |         |   X   |", "missing core that isn't marked there"),
+    ("SHL |         |       |", "another rock"),
+  )
+
+  log = log_with_repeat(sound_row, repeat)
+  cutting = each("--length 300", "--order order.csv")
+  with_tool(() => {
+    listing = run_command("--skip-repeats", input: log)
+    expect listing == run_command("--skip-repeats", input: log_with_repeat(sound_row, sound_row))
+    expect listing.exit_code == 0
+
+    write_file("order.csv", "{order_heading}UCS,300,1,,,\n")
+    expect run_command("--skip-repeats {cutting}", input: log) == CommandResult {
+      exit_code: 1,
+      stderr: "striplog: line 9: this row repeats line 5, but shows {added}\n",
+    }
+  })
+}
+
+test "a repeat may differ in any way that's safe to lose" with scenarios {
+  (original, repeat) = each(
+    (sound_row, "::::|         |       |"),
+    (sound_row, "SST |         |       |Pale   sand"),
+    ("SST |    /    |       |", "SST |         |       |"),
+    ("SST |    /    |       |", "SHL |         |   X   |"),
+    ("    |         |   X   |", "SST |    /    |       |"),
+  )
+
+  arguments = "--skip-repeats --length 100"
+  with_tool(() => {
+    result = run_command(arguments, input: log_with_repeat(original, repeat))
+    expect result == run_command(arguments, input: log_with_repeat(original, original))
+    expect result is CommandResult { exit_code: 0, stderr: "", .. }
+  })
+}
