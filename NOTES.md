@@ -95,5 +95,5 @@ depth, in every rule, is the one that those give. No rock is spent on a label's 
 - A repeat's text is the earlier row's if it has the same words, whatever its spaces or its star.
 - Blank rows just below a repeat count as being at the top of their page. A page that draws nothing
   but a repeat counts as drawing nothing, though it still needs a scale and a label.
-- Rows under 2 mm tall may be drawn again and still pass for a joint between pages. Such a row isn't
+- Rows under 3 mm tall may be drawn again and still pass for a joint between pages. Such a row isn't
   a repeat, so rule 14 holds there in place of rule 13.

@@ -72,10 +72,15 @@ fn label_for(ticks: Int, rounding: Rounding) -> Int? {
   }
 }
 
-// Each page ends with a blank row, whose label gives the bottom of the row above.
-fn draw(sheets: [Sheet]) -> List<Drawing> {
+// Each page ends with a blank row, whose label gives the bottom of the row above. The pages
+// whose numbers are in `lined_up` begin a row higher, as if to repeat one.
+fn draw(sheets: [Sheet], lined_up: [Small] = []) -> List<Drawing> {
   var pages = List<Drawing>(), end = 0
-  for sheet in sheets {
+  for number, sheet in sheets {
+    if number > 0 and lined_up.any(chosen => chosen == number) {
+      end -= sheets[number - 1].height.ticks
+    }
+
     start = max(0, end + sheet.skip.ticks)
     var lines = List<Line>()
     for row, mark in sheet.marks + [Mark.blank] {
@@ -272,8 +277,8 @@ test "the report matches the model" (sheets: Sheets, size: Small, kerf: Small) w
   })
 }
 
-fn report_of(pages: [Drawing], length: Int, kerf: Int) -> Text? {
-  log = logs.read(print(pages)) catch _ { return none }
+fn report_of(pages: [Drawing], length: Int, kerf: Int, repeats: logs.Repeats = :refuse) -> Text? {
+  log = logs.read(print(pages), repeats) catch _ { return none }
   "{reports.listing(log)}\n{reports.cutting_plan(log, length, kerf)}"
 }
 
@@ -304,6 +309,81 @@ test "every kind of joint matches the model" {
           lower = Sheet { skip, height: lower_height, rounding, unlabeled, marks: [below, :shale] }
           pages = draw([upper, lower])
           expect_model_agrees(pages, 1, 0, report_of(pages, 1, 0))
+        }
+      }
+    }
+  }
+}
+
+// Leaves each repeat blank, or returns no pages if one disputes sound rock or a page has no scale.
+fn without_repeats(pages: [Drawing]) -> List<Drawing> {
+  var kept = List<Drawing>(), above: (Int, Int, Mark)? = none
+  for page in pages {
+    var lines = page.lines
+    tops = row_tops(page) else []
+    if tops.is_empty() and lines.any(line => line.mark != :blank) { return [] }
+    if lines.find_where(line => line.mark != :blank) is some(first)
+        and above is some((top, bottom, mark))
+        and (tops[first] - top).abs() < millimeter
+        and (tops[first + 1] - bottom).abs() < millimeter
+        and read_slowly(kept + [page]) is none {
+      repeat = lines[first].mark
+      agrees = repeat.fracture == " " and repeat.material == mark.material
+      if mark is :sand | :other_sand | :shale and not agrees { return [] }
+      lines[first].mark = :blank
+    }
+
+    if lines.find_last_where(line => line.mark != :blank) is some(last) {
+      above = (tops[last], tops[last + 1], lines[last].mark)
+    }
+
+    kept.push(Drawing { ..page, lines })
+  }
+
+  kept
+}
+
+fn expect_repeats_agree(pages: [Drawing], length: Int, kerf: Int) {
+  report = report_of(pages, length, kerf, :skip_for_cutting)
+  expect_model_agrees(without_repeats(pages), length, kerf, report)
+
+  // The option changes nothing in a log that's accepted without it.
+  if report_of(pages, length, kerf) is some(plain) {
+    expect report == plain and report_of(pages, length, kerf, :skip_for_listing) == plain
+  }
+}
+
+test "with repeats skipped, the report matches the model" (
+  sheets: Sheets,
+  lined_up: List<Small>,
+  size: Small,
+  kerf: Small,
+) {
+  expect_repeats_agree(draw(sheets, lined_up), size + 1, kerf)
+}
+
+// Random logs would only sample these. The second page may have nothing but its repeat, or a blank
+// row below it, and the third repeats what was drawn last.
+test "every kind of repeat, and of near miss, matches the model" {
+  upper_height = each(RowHeight.all)
+  height = each(RowHeight.all)
+  lower_marks: List<Marks> = [[:sand], [:sand, :broken_shale], [:sand, :blank, :shale]]
+  for rounding in Rounding.all {
+    for start in [Skip.nothing, :five_thirds] {
+      for skip in Skip.all {
+        for unlabeled, marks in lower_marks {
+          upper = Sheet {
+            skip: start,
+            height: upper_height,
+            rounding,
+            unlabeled: 0,
+            marks: [:shale, :sand],
+          }
+
+          lower = Sheet { skip, height, rounding, unlabeled, marks }
+          last = Sheet { ..lower, skip: :nothing, marks: [marks[marks.size - 1], :sand] }
+          expect_repeats_agree(draw([upper, lower], [1]), 1, 0)
+          expect_repeats_agree(draw([upper, lower, last], [1, 2]), 1, 0)
         }
       }
     }

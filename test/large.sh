@@ -32,3 +32,14 @@ awk -F'|' -v OFS='|' '
 "$PROGRAM" slipped > out 2> err
 test "$(grep -c '(?)' out)" = 24000
 test "$(grep -c 'warning' err)" = 24000
+
+# Now each page begins with the last row of the one before, and has no other label.
+awk -F'|' -v OFS='|' '
+  /^Depth/ { print "Scale: 10 mm per row"; print; if (last) print last; next }
+  { last = $0; if (NR > 2) $1 = "         "; print }
+' log > repeated
+
+"$PROGRAM" log --length 100 > plain
+"$PROGRAM" repeated --skip-repeats --length 100 > out 2> err
+test ! -s err
+cmp plain out
