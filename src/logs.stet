@@ -10,12 +10,18 @@ import ./drawings {
 }
 import ./intervals { Interval }
 import ./links { Link }
-import ./pages { Page, PrintedRow }
+import ./pages { Document, Page, PrintedRow }
 import ./problems
+import ./overlaps { is_last_drawn, is_without_repeat, lacks_only_repeats }
 import ./readings { is_reading }
 import ./scales { Label, Ruler }
 
-pub data StripLog { core: Core, intervals: List<Interval>, links: List<Link> }
+pub data StripLog {
+  core: Core,
+  intervals: List<Interval>,
+  links: List<Link>,
+  document: ProofOnly<Document>,  // The pages that were read, with any repeats rubbed out.
+}
 
 pub fn StripLog.has_rock(self, name: Str) -> Bool {
   @intervals.any(interval => interval.material is :rock(listed) and listed == name)
@@ -23,25 +29,65 @@ pub fn StripLog.has_rock(self, name: Str) -> Bool {
 
 pub fn read(text: Str, repeats: Repeats = :refuse) -> StripLog {
   // The core holds what the pages draw, and nothing else.
+  claim if succeeds {
+    is_reading(result.core.rows, result.document.pages, result.document.key)
+  }
+
+  // Those are the text's own pages, but for their repeats if they're to be skipped.
   claim if succeeds and pages.parse(text) returns parsed {
-    is_reading(result.core.rows, parsed.pages, parsed.key)
+    identical(result.document.key, parsed.key)
+      and (if repeats is :refuse { result.document.pages == parsed.pages })
+      and lacks_only_repeats(
+        result.document.pages,
+        parsed.pages,
+        parsed.key,
+        repeats is :skip_for_cutting,
+      )
   }
 
   claim if succeeds { result.intervals == intervals.layers_and_gaps(result.core) }
 
   var document = pages.parse(text), last_drawn: DrawnRow? = none
+  spec parsed = document
+  spec var above_number = 0
   var core = Core.new(), cells = List<Cell>(), last_skip: Depth = 0
   for number in 0..document.pages.size {
     // The core so far is a true reading of the pages so far.
     invariant is_reading(core.rows, document.pages[..number], document.key)
+    invariant identical(document.key, parsed.key)
+    invariant document.pages.size == parsed.pages.size
+    invariant every later in number..parsed.pages.size {
+      document.pages[later] == parsed.pages[later]
+    }
 
+    invariant if repeats is :refuse { document.pages == parsed.pages }
+    invariant lacks_only_repeats(
+      document.pages,
+      parsed.pages,
+      parsed.key,
+      repeats is :skip_for_cutting,
+    )
+    invariant if last_drawn is some(above) {
+      repeats is not :refuse
+        and is_last_drawn(document.pages, above_number, number)
+        and is_foot_of(above, document.pages[above_number])
+    }
+
+    spec done = document.pages[..number]
     if repeats is not :refuse {
       if last_drawn is some(above) {
         skip_repeat(edit document.pages[number], above, core, document.key, repeats)
       }
 
       last_drawn = last_drawn_row(document.pages[number]) else last_drawn
+      spec above_number = if drawings.is_drawn(document.pages[number]) {
+        number
+      } else {
+        above_number
+      }
     }
+
+    prove document.pages[..number] == done
 
     page = document.pages[number]
     spec before = core.rows
@@ -67,6 +113,7 @@ pub fn read(text: Str, repeats: Repeats = :refuse) -> StripLog {
     links: links.link(descriptions.gather(cells, top), layers_and_gaps),
     intervals: layers_and_gaps,
     core,
+    document: proof_only(document),
   }
 }
 

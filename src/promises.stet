@@ -1,5 +1,6 @@
 // The rules that a user relies on, stated from the log's text to the lists that are printed. They
-// don't mention the core, so they hold across each step between the two.
+// don't mention the core, so they hold across each step between the two. `log.document` is the
+// text's pages, which `read` claims to lack nothing but the repeats that it was asked to skip.
 part of logs
 
 import ./cores
@@ -34,39 +35,38 @@ spec fn is_drawn_sound(document: Document, specimen: Piece) -> Bool {
     }
 }
 
-pub proof fn specimens_are_sound(text: Str, length: Length, kerf: Depth) {
-  claim if pages.parse(text) returns document
-      and read(text) returns log
+pub proof fn specimens_are_sound(text: Str, repeats: Repeats, length: Length, kerf: Depth) {
+  claim if read(text, repeats) returns log
       and specimens.propose(log.core, length, kerf) returns plan {
-    every specimen in plan { is_drawn_sound(document, specimen) }
+    every specimen in plan { is_drawn_sound(log.document, specimen) }
   }
 
-  if pages.parse(text) returns document
-      and read(text) returns log
-      and specimens.propose(log.core, length, kerf) returns plan {
+  if read(text, repeats) returns log and specimens.propose(log.core, length, kerf) returns plan {
     prove every specimen in plan {
-      every depth in specimen.top..specimen.bottom { is_reached(document.pages, depth) }
+      every depth in specimen.top..specimen.bottom { is_reached(log.document.pages, depth) }
     } by {
       cores.rows_cover(log.core, log.core.rows.size, depth)
     }
   }
 }
 
-pub proof fn ordered_specimens_are_sound(text: Str, requests: [Request], kerf: Depth) {
-  claim if pages.parse(text) returns document
-      and read(text) returns log
+pub proof fn ordered_specimens_are_sound(
+  text: Str,
+  repeats: Repeats,
+  requests: [Request],
+  kerf: Depth,
+) {
+  claim if read(text, repeats) returns log
       and plans.cut_order(log.core, requests, kerf) returns plan {
     every found in plan {
-      every specimen in found { is_drawn_sound(document, specimen) }
+      every specimen in found { is_drawn_sound(log.document, specimen) }
     }
   }
 
-  if pages.parse(text) returns document
-      and read(text) returns log
-      and plans.cut_order(log.core, requests, kerf) returns plan {
+  if read(text, repeats) returns log and plans.cut_order(log.core, requests, kerf) returns plan {
     prove every found in plan {
       every specimen in found {
-        every depth in specimen.top..specimen.bottom { is_reached(document.pages, depth) }
+        every depth in specimen.top..specimen.bottom { is_reached(log.document.pages, depth) }
       }
     } by {
       cores.rows_cover(log.core, log.core.rows.size, depth)
@@ -96,16 +96,16 @@ spec fn is_near_a_fracture(document: Document, depth: Int) -> Bool {
   }
 }
 
-pub proof fn fractures_are_listed(text: Str) {
-  claim if pages.parse(text) returns document and read(text) returns log {
+pub proof fn fractures_are_listed(text: Str, repeats: Repeats) {
+  claim if read(text, repeats) returns log {
     zones = intervals.fracture_zones(log.core)
-    lists_each_fracture(document, zones) and every zone in zones {
-      every depth in zone.top..zone.bottom { is_near_a_fracture(document, depth) }
+    lists_each_fracture(log.document, zones) and every zone in zones {
+      every depth in zone.top..zone.bottom { is_near_a_fracture(log.document, depth) }
     }
   }
 
-  if pages.parse(text) returns document and read(text) returns log {
-    prove every page in document.pages {
+  if read(text, repeats) returns log {
+    prove every page in log.document.pages {
       every index, printed in page.rows {
         if printed.is_fractured { start_of(page) <= index < end_of(page) }
       }
@@ -113,7 +113,7 @@ pub proof fn fractures_are_listed(text: Str) {
 
     prove every row in log.core.rows {
       if row.is_fractured {
-        every depth in row.top.above..row.bottom.below { is_near_a_fracture(document, depth) }
+        every depth in row.top.above..row.bottom.below { is_near_a_fracture(log.document, depth) }
       }
     }
   }
@@ -134,8 +134,6 @@ spec fn lists_each_row(document: Document, listed: [Interval]) -> Bool {
   }
 }
 
-pub proof fn rows_are_listed(text: Str) {
-  claim if pages.parse(text) returns document and read(text) returns log {
-    lists_each_row(document, log.intervals)
-  }
+pub proof fn rows_are_listed(text: Str, repeats: Repeats) {
+  claim if read(text, repeats) returns log { lists_each_row(log.document, log.intervals) }
 }

@@ -3,6 +3,8 @@ part of logs
 
 import ./blanks
 import ./cores { Core }
+import ./drawings { end_of, start_of }
+import ./overlaps { is_without_repeat }
 import ./pages { Page, PrintedRow }
 import ./problems
 import ./scales { Ruler }
@@ -13,7 +15,18 @@ pub type Repeats = refuse | skip_for_listing | skip_for_cutting
 // The row at `index` on the page that `ruler` measures.
 data DrawnRow { ruler: Ruler, index: Size, printed: PrintedRow }
 
+spec fn is_foot_of(row: DrawnRow, page: Page) -> Bool {
+  drawings.is_drawn(page)
+    and is_ruler_of(row.ruler, page)
+    and row.index == end_of(page) - 1
+    and row.printed == page.rows[row.index]
+}
+
 fn last_drawn_row(page: Page) -> DrawnRow? {
+  claim if succeeds {
+    if result is some(row) { is_foot_of(row, page) } else { not drawings.is_drawn(page) }
+  }
+
   index = try page.rows.find_last_where(row => row.is_drawn())
   DrawnRow { ruler: ruler_of(page), index, printed: page.rows[index] }
 }
@@ -27,6 +40,14 @@ fn skip_repeat(
   key: Map<Text, Text>,
   repeats: Repeats,
 ) {
+  claim if succeeds and page != old page {
+    every earlier: Page {
+      if is_foot_of(above, earlier) {
+        is_without_repeat(page, old page, earlier, key, repeats is :skip_for_cutting)
+      }
+    }
+  }
+
   index = page.rows.find_where(row => row.is_drawn()) else return
   ruler = ruler_of(page)
   is_level = ruler.is_level(index, above.ruler, above.index)

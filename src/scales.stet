@@ -107,6 +107,11 @@ pub fn out_of_range(line: Int) -> problems.Problem {
 
 // Whether the tops of two rows, each by its own ruler, are less than a millimeter apart.
 pub fn Ruler.is_level(self, row: Size, other: Ruler, other_row: Size) -> Bool {
+  claim result
+    == ((
+      scaled_top(self, row) * other.scale.rows - scaled_top(other, other_row) * @scale.rows
+    ).abs() < @scale.rows * other.scale.rows)
+
   // Both depths would overflow if they were brought to one denominator, but their fractions don't.
   (whole, fraction) = @exact_top(row)
   (other_whole, other_fraction) = other.exact_top(other_row)
@@ -118,6 +123,8 @@ pub fn Ruler.is_level(self, row: Size, other: Ruler, other_row: Size) -> Bool {
 
 // Returns the whole millimeters, and the numerator of what's left over the scale's rows.
 fn Ruler.exact_top(self, row: Size) -> (i128, i128) {
+  claim result.0 * @scale.rows + result.1 == scaled_top(self, row) and 0 <= result.1 < @scale.rows
+
   offset = i128(row - @anchor.row) * @scale.millimeters
   (offset.floor_div(@scale.rows) + @anchor.depth, offset.floor_mod(@scale.rows))
 }

@@ -1,0 +1,86 @@
+// What it means for a log's pages to lack only their repeats. Nothing here is built, and it calls
+// none of the code that it checks.
+import ./drawings {
+  end_of, first_label, has_core, is_drawn, label_at, scale_millimeters, scale_rows, start_of,
+}
+import ./pages { Page, PrintedRow }
+
+// The exact depth of a row's top, multiplied by the scale's rows to make it whole.
+spec fn scaled_depth(page: Page, index: Int) -> Int {
+  label_at(page, first_label(page)) * scale_rows(page)
+    + (index - first_label(page)) * scale_millimeters(page)
+}
+
+// Whether the tops of two rows are less than a millimeter apart.
+pub spec fn is_near(page: Page, index: Int, other: Page, other_index: Int) -> Bool {
+  (
+    scaled_depth(page, index) * scale_rows(other)
+      - scaled_depth(other, other_index) * scale_rows(page)
+  ).abs() < scale_rows(page) * scale_rows(other)
+}
+
+// Whether the repeat is as sound as the original, if that's sound rock.
+pub spec fn is_as_sound(
+  repeat: PrintedRow,
+  original: PrintedRow,
+  key: Map<Text, Text>,
+  is_for_cutting: Bool,
+) -> Bool {
+  if not original.is_fractured and not original.is_missing {
+    not repeat.is_fractured
+      and if is_for_cutting {
+        not repeat.is_missing
+          and (key.get(repeat.pattern) else repeat.pattern)
+            == (key.get(original.pattern) else original.pattern)
+      }
+  }
+}
+
+// Whether `kept` is the page with nothing drawn on its first drawn row, and with the same labels.
+pub spec fn is_rubbed_out(kept: Page, page: Page) -> Bool {
+  kept.scale == page.scale
+    and kept.rows.size == page.rows.size
+    and every index in 0..page.rows.size {
+      if index == start_of(page) {
+        not has_core(kept.rows[index]) and kept.rows[index].label == page.rows[index].label
+      } else {
+        kept.rows[index] == page.rows[index]
+      }
+    }
+}
+
+// Whether `kept` is the page without a first row that repeats the last one of `above`.
+pub spec fn is_without_repeat(
+  kept: Page,
+  page: Page,
+  above: Page,
+  key: Map<Text, Text>,
+  is_for_cutting: Bool,
+) -> Bool {
+  is_drawn(page)
+    and is_drawn(above)
+    and is_rubbed_out(kept, page)
+    and is_near(page, start_of(page), above, end_of(above) - 1)
+    and is_near(page, start_of(page) + 1, above, end_of(above))
+    and is_as_sound(page.rows[start_of(page)], above.rows[end_of(above) - 1], key, is_for_cutting)
+}
+
+// Whether no page after the one at `above` draws anything, until the one at `number`.
+pub spec fn is_last_drawn(pages: [Page], above: Int, number: Int) -> Bool {
+  0 <= above < number <= pages.size
+    and every between in above + 1..number { not is_drawn(pages[between]) }
+}
+
+pub spec fn lacks_only_repeats(
+  kept: [Page],
+  pages: [Page],
+  key: Map<Text, Text>,
+  is_for_cutting: Bool,
+) -> Bool {
+  kept.size == pages.size and every number in 0..pages.size {
+    kept[number] == pages[number] or any above in 0..number {
+      is_last_drawn(kept, above, number)
+        and is_without_repeat(kept[number], pages[number], kept[above], key, is_for_cutting)
+    }
+  }
+}
