@@ -1,7 +1,8 @@
 // What it means for a log's pages to lack only their repeats. Nothing here is built, and it calls
 // none of the code that it checks.
 import ./drawings {
-  end_of, first_label, has_core, is_drawn, label_at, scale_millimeters, scale_rows, start_of,
+  end_of, first_label, has_core, is_drawn, label_at, rounded_down, rounded_up, scale_millimeters,
+  scale_rows, start_of,
 }
 import ./pages { Page, PrintedRow }
 
@@ -13,10 +14,26 @@ spec fn scaled_depth(page: Page, index: Int) -> Int {
 
 // Whether the tops of two rows are less than a millimeter apart.
 pub spec fn is_near(page: Page, index: Int, other: Page, other_index: Int) -> Bool {
-  (
-    scaled_depth(page, index) * scale_rows(other)
-      - scaled_depth(other, other_index) * scale_rows(page)
-  ).abs() < scale_rows(page) * scale_rows(other)
+  rows = scale_rows(page)
+  other_rows = scale_rows(other)
+  apart = scaled_depth(page, index) * other_rows - scaled_depth(other, other_index) * rows
+  rows >= 1 and other_rows >= 1 and apart.abs() < rows * other_rows
+}
+
+pub proof fn rounds_nearby(page: Page, index: Int, other: Page, other_index: Int) {
+  claim if is_near(page, index, other, other_index) {
+    rounded_down(other, other_index) <= rounded_down(page, index) + 1
+      and rounded_up(page, index) <= rounded_up(other, other_index) + 1
+  }
+
+  if is_near(page, index, other, other_index) {
+    spec rows = scale_rows(page)
+    spec other_rows = scale_rows(other)
+    prove scaled_depth(page, index) < (rounded_down(page, index) + 1) * rows
+    prove (rounded_up(page, index) - 1) * rows < scaled_depth(page, index)
+    prove rounded_down(other, other_index) * other_rows <= scaled_depth(other, other_index)
+    prove scaled_depth(other, other_index) <= rounded_up(other, other_index) * other_rows
+  }
 }
 
 // Whether the repeat is as sound as the original, if that's sound rock.

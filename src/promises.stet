@@ -8,6 +8,7 @@ import ./depths { Depth, Length }
 import ./drawings { end_of, rounded_down, rounded_up, start_of }
 import ./intervals { FractureZone, Interval }
 import ./orders { Request }
+import ./overlaps
 import ./pages { Document, Page }
 import ./plans
 import ./readings { is_reached }
@@ -71,6 +72,34 @@ pub proof fn ordered_specimens_are_sound(
     } by {
       cores.rows_cover(log.core, log.core.rows.size, depth)
     }
+  }
+}
+
+// A specimen that's sound by the rows that were read is sound by the repeats that were skipped too,
+// but for the millimeter by which they may be out of line.
+pub proof fn skipping_hides_no_flaw(text: Str, specimen: Piece) {
+  claim if pages.parse(text) returns document
+      and read(text, :skip_for_cutting) returns log
+      and is_drawn_sound(log.document, specimen) {
+    every number, page in document.pages {
+      first = start_of(page)
+      if page != log.document.pages[number]
+          and touches(page, first, specimen.top + 1, specimen.bottom - 1) {
+        printed = page.rows[first]
+        not printed.is_fractured
+          and not printed.is_missing
+          and specimen.rock == (document.key.get(printed.pattern) else printed.pattern)
+      }
+    }
+  }
+
+  prove every page: Page, above: Page, index: Int, above_index: Int {
+    if overlaps.is_near(page, index, above, above_index) {
+      rounded_down(above, above_index) <= rounded_down(page, index) + 1
+        and rounded_up(page, index) <= rounded_up(above, above_index) + 1
+    }
+  } by {
+    overlaps.rounds_nearby(page, index, above, above_index)
   }
 }
 
