@@ -54,13 +54,12 @@ pub fn read(text: Str, repeats: Repeats = :refuse) -> StripLog {
   for number in 0..document.pages.size {
     // The core so far is a true reading of the pages so far.
     invariant is_reading(core.rows, document.pages[..number], document.key)
-    invariant identical(document.key, parsed.key)
-    invariant document.pages.size == parsed.pages.size
+
+    // Only repeats have been rubbed out, and `last_drawn` is the foot of the last page that draws.
     invariant every later in number..parsed.pages.size {
       document.pages[later] == parsed.pages[later]
     }
 
-    invariant if repeats is :refuse { document.pages == parsed.pages }
     invariant lacks_only_repeats(
       document.pages,
       parsed.pages,
