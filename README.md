@@ -8,9 +8,10 @@ where to cut unbroken specimens for testing.
 
 `--length` is a specimen's length in millimeters. In its place, `--order FILE` cuts a whole lab
 order. With neither, you just get the intervals. `--kerf` is the width of the saw's cut, and is 0
-unless you give it. With no file, the log is read from standard input. The exit code is 1 for a fault
-in the log, whose line is named, 2 for a bad option, a bad order or an unreadable file, and 3 if the
-output couldn't be written.
+unless you give it. `--skip-repeats` is for logs whose pages begin with the last row of the page
+before. With no file, the log is read from standard input. The exit code is 1 for a fault in the log,
+whose line is named, 2 for a bad option, a bad order or an unreadable file, and 3 if the output
+couldn't be written.
 
 That example reads this log:
 
@@ -130,7 +131,8 @@ requests are still served, and the exit code stays 0.
   such as a title, is ignored if it has no bar.
 - **Depth** is in meters, and a label gives the top of its row. A page needs two labels, or one label
   and a line above its heading such as `Scale: 50 mm per row` or `Scale: 1 m per 3 rows`. Every label
-  has to be less than a millimeter from where the scale puts it, and pages mustn't overlap.
+  has to be less than a millimeter from where the scale puts it, and pages mustn't overlap, except
+  by a repeat that's skipped.
 - **A rounded label** moves the rows, since a page's first label is taken as exact, and so is its last
   if there's no `Scale:` line. With that line, every row is off by as much as the first label is.
   Without it, the scale is off too, so the error grows with each row beyond the labels. At 1 m per 3
@@ -152,6 +154,27 @@ requests are still served, and the exit code stays 0.
   itself, with the layer that it starts beside, and is marked `(?)` unless it begins with an `@`
   depth. With no such row between them, text runs on from one page to the next, star or no star, and
   there's no warning. So give a star to a new description at the top of a page.
+
+## Skipping repeats
+Some contractors begin a page by drawing the last row of the page before again, so that the sheets
+can be lined up. `--skip-repeats` reads such a log, alone or with any of the other options.
+
+Where a page would be refused for overlapping, its first drawn row is a **repeat** if its top and its
+bottom are each less than a millimeter from those of the last row drawn before it. Some pages may
+have one and others not. Any other overlap is still refused, such as two rows that are drawn again,
+or a first row that starts at the same depth but is half as tall.
+- The log is read as though that line weren't there, with no warning. Its depth is listed once, as
+  the earlier page draws it. Lines are still numbered as in the file.
+- It keeps its place on its page's scale, and its label counts, even if it's the page's only one. If
+  that label is rounded, it moves the page as any rounded first label does.
+- It isn't an empty row. A description runs on past it, star or no star, and its text isn't printed
+  twice.
+
+A repeat may leave out the earlier row's text and marks. But the log is refused, and both lines are
+named, if skipping it would lose something that matters:
+- text that isn't the earlier row's
+- a fracture mark, where the earlier page draws sound rock
+- with `--length` or `--order`, missing core or another rock, where the earlier page draws sound rock.
 
 ## When a link is in doubt
 A note that's pushed down can take a layer's place, so that each description after it slips by one.
@@ -211,6 +234,17 @@ telling which requests get a warning are only tested.
 That each drawn page's labels agree with its scale, and that no two pages overlap by more than
 rounding, is checked on every run. It's proved that no log is accepted unless they do.
 
+With `--skip-repeats`, all of that is proved of the rows that aren't skipped, and so are these:
+- A skipped row is its page's first drawn one, and its top and bottom are each less than a millimeter
+  from those of the last row drawn before it. Its page keeps its scale, its labels and its other rows.
+- It has no fracture mark where the earlier page draws sound rock.
+- When a log is read for cutting, no specimen reaches more than a millimeter into a skipped row that
+  shows a fracture, missing core or another rock.
+
+That every repeat is skipped, that none of its text is lost or printed twice, that copying a row to
+the next page doesn't change the report, and that the option changes nothing in a log that's accepted
+without it are only tested. So is that `--length` and `--order` have the log read for cutting.
+
 These are proved of any descriptions, given where each starts and whether it's pushed down:
 - Linking them to layers doesn't drop, repeat or alter any.
 - One with an `@` depth goes to the layer or gap at that depth. Any other goes to the one that it
@@ -231,11 +265,11 @@ whether it's pushed down or unplaced, which layer a pushed-down one goes to, the
 doubt, and printing, marks and warnings included.
 
 The tests compare the report, or the refusal, with a slow model on random logs, whose pages may meet
-inside a millimeter and have rounded labels. They also look for unmarked wrong links in random logs
-with notes, `@` depths, skipped depth and lost pages, and compare where text is joined or split at a
-page break with another model. They run a 12 km log of 1.2 million rows, which takes about a second
-and 350 MB. The log and the report are both held in memory, and each specimen takes about 250 bytes
-more, or 430 in an order.
+inside a millimeter, have rounded labels and begin with repeats. They also look for unmarked wrong
+links in random logs with notes, `@` depths, skipped depth and lost pages, and compare where text is
+joined or split at a page break with another model. They run a 12 km log of 1.2 million rows, with
+repeats and without, which takes about a second and 350 MB. The log and the report are both held in
+memory, and each specimen takes about 250 bytes more, or 430 in an order.
 
 Random orders are compared with a slow model too, and the tests cut fifty requests from two 12 km
 logs. An order's time grows with its requests times the log's unbroken pieces. Fifty take about a
