@@ -205,64 +205,68 @@ A wrong link can still go unmarked:
 - if it wasn't pushed down, but was written beside the wrong layer or given the wrong depth.
 
 ## What's proved, and what's tested
-The proofs begin once the text has been split into pages and rows, each with its label, pattern and
-marks. They end at the lists that are then printed. For any log that's accepted:
-- Each drawn row keeps its rock, by the key, and its marks. It's put at its exact depth by its own
-  page's scale and first label, rounded by less than a millimeter. At a joint between pages, its
-  edge may take in one millimeter more. The rules below go by those depths, so they don't allow for
-  a label that was itself rounded.
-- Layers and gaps run from the top of the first row to the bottom of the last, in whole millimeters,
-  with no hole and no overlap, and each shows what its rows show. A blank row between drawn ones on
-  a page, or a millimeter between pages that neither touches, is only ever "not logged".
-- Each fracture mark's whole row is in the list of fractures. Nothing else is, but for that rounding.
-- A specimen lies inside the log and takes in no such gap. Every row that it touches, by however
-  little, is of the specimen's own rock, with no fracture and no missing mark.
-- Each specimen has the requested length, and any two are at least a saw's width apart.
-- With `--length`, no other plan that keeps those rules has more specimens, if the millimeters at a
-  joint count as touched by the rows on both sides.
+The proofs begin once the log has been split into pages and rows, and the options and any order have
+been read. They end at the lists that are then printed. Reading and printing are only tested, and so
+is that a good log is accepted.
 
-For an order, the proofs begin once it has been read into requests. The rules above on specimens
-hold among all of its requests together, and so do these:
-- Each specimen is of its request's rock, and within its depths.
+All the rules go by the depths that each page's scale and first label give. They don't allow for a
+label that was itself rounded.
+
+**Layers, gaps and fractures.** For any log that's accepted:
+- Each drawn row keeps its rock, by the key, and its marks. Its depth is rounded by less than a
+  millimeter. Where two pages meet, its edge may take in one millimeter more.
+- Layers and gaps run from the top of the first row to the bottom of the last, in whole millimeters,
+  with no hole and no overlap. Each shows what its rows show.
+- A blank row between drawn ones on a page is listed as "not logged". So is a millimeter between pages
+  that neither touches.
+- Each fracture mark's whole row is in the list of fractures. Nothing else is, but for that rounding.
+- Each drawn page's labels agree with its scale, and pages overlap only by rounding, which is less
+  than 2 mm. That's checked on every run, and it's proved that no log is accepted otherwise.
+
+**Specimens,** with `--length` or among all of an order's requests:
+- A specimen lies inside the log, and takes in nothing that's "not logged". Every row that it touches,
+  by however little, is of the specimen's own rock, with no fracture and no missing mark.
+- Each has the requested length, and any two are at least a saw's width apart.
+- With `--length`, no other plan that keeps those rules has more specimens.
+- In an order, each is of its request's rock, and within its depths.
 - A request never gets more than its count. If it gets fewer, or is for `all`, no other way of
-  cutting what earlier requests left would give it more, with joints counted in the same way.
+  cutting what earlier requests left would give it more.
 - Adding requests at the end never moves or removes an earlier one's specimens.
 
-Reading the order, that the specimens kept are those in the shortest stretches, their labels, and
-telling which requests get a warning are only tested.
+In judging whether more specimens could be cut, a millimeter that's in doubt where two pages meet
+counts as touched by the rows on both sides. That an order keeps the specimens in the shortest
+stretches, how it labels them, and which requests get a warning are only tested.
 
-That each drawn page's labels agree with its scale, and that no two pages overlap by more than
-rounding, is checked on every run. It's proved that no log is accepted unless they do.
-
-With `--skip-repeats`, all of that is proved of the rows that aren't skipped, and so are these:
-- A skipped row is its page's first drawn one, and its top and bottom are each less than a millimeter
+**Repeats.** With `--skip-repeats`, the rules above hold for the rows that aren't skipped, and:
+- A skipped row is its page's first drawn one. Its top and bottom are each less than a millimeter
   from those of the last row drawn before it. Its page keeps its scale, its labels and its other rows.
-- It has no fracture mark where the earlier page draws sound rock.
-- When a log is read for cutting, no specimen reaches more than a millimeter into a skipped row that
-  shows a fracture, missing core or another rock.
+- No log is accepted if a skipped row has a fracture mark where the earlier page draws sound rock.
+  That's checked on every run.
+- No specimen reaches more than a millimeter into a skipped row that shows a fracture, missing core or
+  another rock. That needs the stricter check which `--length` and `--order` turn on, and turning it
+  on is only tested.
 
-That every repeat is skipped, that none of its text is lost or printed twice, that copying a row to
-the next page doesn't change the report, and that the option changes nothing in a log that's accepted
-without it are only tested. So is that `--length` and `--order` have the log read for cutting.
+It's only tested that every repeat is skipped, that none of its text is lost or printed twice, and
+that the option changes nothing in a log that's accepted without it. So is that copying a row to the
+next page doesn't change the report, and that can fail if the row's label is rounded.
 
-These are proved of any descriptions, given where each starts and whether it's pushed down:
-- Linking them to layers doesn't drop, repeat or alter any.
+**Descriptions.** It isn't proved that a pushed-down description goes to the right layer, or that
+it's marked whenever it doesn't. Gathering lines into descriptions and reading their `@` depths are
+only tested. So is telling where each starts, and whether it's pushed down, has nothing to place it,
+or lies below skipped depth. From there on, these are proved:
+- Linking descriptions to layers doesn't drop, repeat or alter any.
 - One with an `@` depth goes to the layer or gap at that depth. Any other goes to the one that it
   starts beside, or if it's pushed down, perhaps to a layer above that no earlier one went to.
-- Text that nothing places is put in doubt, and any other that isn't pushed down never is.
-- A spare description and the pushed-down ones above it in its run are put in doubt, with just the
-  exception above. Whatever the run opens with, that never lets off one that has moved from where it
-  starts, or gone to another layer or gap than the one before it.
-- Putting a description in doubt changes nothing else about any link.
-- A pushed-down description that goes back above skipped depth is put in doubt. Finding the skipped
-  depth above it is only tested.
+- Text that nothing places is marked. Any other that isn't pushed down never is.
+- A spare description is marked, and so are the pushed-down ones above it in its run, but for the
+  exception under "When a link is in doubt". That exception never covers one that has moved from where
+  it starts, or gone to another layer or gap than the description before it.
+- A pushed-down description that goes back above skipped depth is marked.
+- Marking a description changes nothing else about any link.
 
-src/promises.stet states the rules on layers, fractures and specimens in terms of the printed rows.
+The marks for too few or too many descriptions to go round are only tested.
 
-The rest is only tested: splitting the text into pages, rows and strips, reading the key and the
-scale, that a good log is accepted, gathering lines into descriptions, telling where each starts and
-whether it's pushed down or unplaced, which layer a pushed-down one goes to, the other reasons for
-doubt, and printing, marks and warnings included.
+src/promises.stet states the rules on layers, fractures and specimens in terms of the log's rows.
 
 The tests compare the report, or the refusal, with a slow model on random logs, whose pages may meet
 inside a millimeter, have rounded labels and begin with repeats. They also look for unmarked wrong
