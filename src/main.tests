@@ -464,6 +464,74 @@ test "text runs on to the next page if it began with a star, or crosses no empty
   expect_report(log, report, [])
 }
 
+test "notes lower down don't take the marks off descriptions that have slipped" with scenarios {
+  log = """
+    Depth | Rock | Fractures | Missing | Description
+    1.0   | SST  |           |         | * Pale sandstone.
+    1.1   | CLAY |           |         |
+          | COAL |           |         | * Bright coal.
+          | SHL  |           |         | * Dark shale.
+          | LST  |           |         | * Gray limestone.
+          | LST  |           |         |
+          | LST  |           |         |
+          | LST  |     /     |         | * Joint, clean.
+          | LST  |     /     |         | * Joint, rough.
+    """
+  report = """
+    Layers and gaps
+    Top (m)  Bottom (m)  Length (mm)  Material  Description
+      1.000       1.100          100  SST       Pale sandstone.
+      1.100       1.200          100  CLAY      (?) Bright coal.
+      1.200       1.300          100  COAL      (?) Dark shale.
+      1.300       1.400          100  SHL       (?) Gray limestone.
+      1.400       1.900          500  LST       Joint, clean.
+                                                Joint, rough.
+
+    Fractures
+    Top (m)  Bottom (m)  Length (mm)
+      1.700       1.900          200
+
+    """
+  expect_report(log, report, [4, 5, 6])
+}
+
+test "a note with a depth neither stops the count of a spill, nor adds to it" with scenarios {
+  log = """
+    Depth | Rock | Fractures | Missing | Description
+    1.0   | SST  |           |         | * Pale sandstone,
+    1.1   | COAL |           |         |   fine.
+          | SHL  |     /     |         | * Bright coal.
+          | SHL  |           |         | * @1.2 Joint, clean.
+          | SHL  |           |         | * Dark shale.
+          | SHL  |           |         |
+          | SHL  |           |         |
+          | MDST |           |         | * Red mudstone.
+
+    Depth | Rock | Fractures | Missing | Description
+    1.8   | CLAY |           |         |
+    1.9   | LST  |           |         | * Gray limestone.
+          | LST  |     /     |         | * @2.0 Joint, rough.
+    """
+  report = """
+    Layers and gaps
+    Top (m)  Bottom (m)  Length (mm)  Material  Description
+      1.000       1.100          100  SST       Pale sandstone, fine.
+      1.100       1.200          100  COAL      Bright coal.
+      1.200       1.700          500  SHL       Joint, clean.
+                                                Dark shale.
+      1.700       1.800          100  MDST      Red mudstone.
+      1.800       1.900          100  CLAY      (?) Gray limestone.
+      1.900       2.100          200  LST       Joint, rough.
+
+    Fractures
+    Top (m)  Bottom (m)  Length (mm)
+      1.200       1.300          100
+      2.000       2.100          100
+
+    """
+  expect_report(log, report, [13])
+}
+
 test "a tab in a description counts as a space" with scenarios {
   log = """
     Depth | Rock | Fractures | Missing | Description
