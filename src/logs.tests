@@ -494,6 +494,82 @@ test "a bed's description on another layer is marked, whatever depth its run ope
   }
 }
 
+type Band = new_rock | same_rock | lost_core
+type Entry = nothing | words | star | star_and_depth
+
+// Adds a note on each row in turn below all the text, and expects the rest to keep their marks.
+fn expect_notes_keep_marks(rows: [(Band, Entry)], page_rows: Few) {
+  var drawing: List<Text> = ["Top |         |       "], strip: List<Text> = ["* Top"], rock = "Top"
+  for (band, entry) in rows {
+    if band is :new_rock { rock = "R{drawing.size}" }
+    missing = if band is :lost_core { "X" } else { " " }
+    drawing.push("{rock.pad_end(4)}|         |   {missing}   ")
+    strip.push(match entry {
+      :nothing => ""
+      :words => "more"
+      :star => "* Text"
+      :star_and_depth => "* @0 Text"
+    })
+  }
+
+  drawing.grow_by(3, "{rock.pad_end(4)}|         |       ")
+  before = read_strips(drawing, strip, page_rows).links
+  last = strip.find_last_where(text => not text.is_empty()) else panic("the top has text")
+  for row in last + 1..drawing.size {
+    var notes = List.filled_by(drawing.size, depth => "* @{depth} Note")
+    if row > last + 2 { notes.append(["* Note", "Note"]) }
+    for note in notes {
+      var noted = strip
+      noted.grow_to(drawing.size, "")
+      noted[row] = note
+      after = read_strips(drawing, noted, page_rows).links
+      expect after.size == before.size + 1 and after[..before.size] == before
+    }
+  }
+}
+
+test "a note below all other text, with a depth or with room, changes no link and no mark" (
+  rows: List<(Band, Entry)>,
+  page_rows: Few,
+) {
+  expect_notes_keep_marks(rows.first_items(8), page_rows)
+}
+
+// Random logs would only sample these.
+test "nor does one below any three thin layers" {
+  first = each(Entry.all)
+  for second in Entry.all {
+    for third in Entry.all {
+      for page_rows in [1, 5] {
+        rows = [first, second, third].map(entry => (Band.new_rock, entry))
+        expect_notes_keep_marks(rows, page_rows)
+      }
+    }
+  }
+}
+
+// Each bed is described, and its text names its rock, so there are enough to go round.
+test "a note with a depth, anywhere in a spill, puts nothing in doubt" (
+  beds: List<(Few, Few, Bool)>,
+  page_rows: Few,
+) {
+  var drawing: List<Text> = ["Top |         |       "], strip: List<Text> = ["* Top"]
+  for number, (thickness, description_lines, has_note) in beds.first_items(8) {
+    if has_note { strip.push("* @0 Note") }
+    strip.grow_to(max(drawing.size, strip.size), "")
+    strip.push("* R{number}")
+    strip.grow_by(description_lines - 1, "more")
+    drawing.grow_by(thickness, "R{number}  |         |       ")
+  }
+
+  log = read_strips(drawing, strip, page_rows)
+  for link in log.links {
+    (word, _) = link.description.text.cut(' ')
+    rock = if word == "Note" { "Top" } else { word }
+    expect log.intervals[link.interval].material == :rock(rock) and not link.is_doubtful
+  }
+}
+
 // A row may have rock, text, both or neither.
 table Stroke    | has_rock: Bool | opening: Str {
   empty         | false          | ""
