@@ -39,6 +39,8 @@ depth, in every rule, is the one that those give. No rock is spent on a label's 
 13. With `--skip-repeats`, copying a page's last row to the top of a page that follows straight on, at
     the same scale, doesn't change the report.
 14. A log that's accepted without `--skip-repeats` gets the same report with it.
+15. Adding a note below all other text, with an `@` depth or with room above it, never takes a mark
+    off.
 
 ## Other rules
 - Only the rock strip divides layers. A second description beside an unbroken pattern doesn't split
@@ -57,6 +59,7 @@ depth, in every rule, is the one that those give. No rock is spent on a label's 
 - A key applies to the whole log, and can't give one pattern to two rocks. A code that's spelled
   like a name in the key is that rock.
 - A description counts as pushed down if there's at most one empty row between it and the one above.
+  Rows with nothing drawn or written at a page's top or foot aren't counted.
 - A description that starts above or below a page's drawn rows counts as beside the last drawn row
   above it, for its link and for the exception to the rule for spare descriptions.
 - A rock that resumes below a gap is listed as a new layer, and doesn't repeat the description.

@@ -187,8 +187,11 @@ A note that's pushed down can take a layer's place, so that each description aft
   before it in the run went there too.
 
 A description that's pushed past a whole layer or gap can also be marked where there are too few
-descriptions to go round, or too many. Text that nothing places is marked too, such as the end of a
-description from a lost page.
+descriptions to go round, or too many. In telling whether there are too few, a later description
+counts only if it has no `@` depth, and it and all between are pushed down. An `@` note in the middle
+of a spill doesn't stop that count.
+
+Text that nothing places is marked too, such as the end of a description from a lost page.
 
 Where pages skip some depth, a pushed-down description is marked if it goes to anything above that
 gap, and starts below the last row that's drawn above it. It may be a note on the gap, or be about a
@@ -196,6 +199,9 @@ layer on a page that was lost.
 
 A wrong link can still go unmarked:
 - if a note takes the place of a layer that has no description of its own, so that none is spare
+- if a layer has no description, but there seem to be enough to go round, because of a pushed-down
+  note in the same spill, or an earlier `@` note on the layer that's left short
+- if an `@` note in its spill comes between it and the place where the descriptions run out
 - if the slip ends with a description on a gap, where it looks like the gap's own
 - if an `@` depth or more than one empty row ends the run before it reaches a spare description
 - if it comes under the exception above, but is about something higher than its run's first

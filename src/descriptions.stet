@@ -14,11 +14,14 @@ pub data Cell {
 }
 
 pub type Position =
-  | stated(Depth)  // It gives the depth that it's about.
-  | free           // There was room above it, so it starts where its writer wanted it.
-  | crowded        // The description above may have pushed it down.
-  | fragment       // It's crowded too, but may be the end of a description from an earlier page.
-  | adrift         // Nothing shows what it belongs to.
+  // It gives the depth that it's about.
+  | stated(depth: Depth, is_pushed_down: Bool)
+  | free      // There was room above it, so it starts where its writer wanted it.
+  | crowded   // The description above may have pushed it down.
+  | fragment  // It's crowded too, but may be the end of a description from an earlier page.
+  | adrift    // Nothing shows what it belongs to.
+
+pub fn Position.is_pushed_down(self) -> Bool { self is :crowded | :fragment | :stated(_, true) }
 
 // `depth` is that of the drawn row that it starts beside, or else of the last one above it.
 // `last_skip` is that of its first cell.
@@ -95,5 +98,5 @@ fn read_stated_depth(edit description: Description) {
     "expected a depth in meters after the @, such as @12.35",
   )
   description.text = blanks.trim(rest else "")
-  description.position = :stated(stated)
+  description.position = :stated(stated, description.position.is_pushed_down())
 }

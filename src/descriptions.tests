@@ -20,7 +20,7 @@ test "a description runs on until a star or an empty row" {
 
 test "a description can state its depth" {
   expect summary(cells(["* @1.25 Shale, dipping", "@ 45 degrees"]))
-    == [("Shale, dipping @ 45 degrees", 0, :stated(1250))]
+    == [("Shale, dipping @ 45 degrees", 0, :stated(1250, false))]
   expect summary(cells(["", "* @deep Shale"])) fails Problem { line: 2, .. }
 }
 
@@ -39,7 +39,7 @@ test "the end of a description from a lost page isn't joined to another" {
 }
 
 test "a depth is read on the line below a star that stands alone" {
-  expect summary(cells(["*", "@1.25 Shale"])) == [("Shale", 0, :stated(1250))]
+  expect summary(cells(["*", "@1.25 Shale"])) == [("Shale", 0, :stated(1250, false))]
 }
 
 test "a description reads the same wherever its lines break" {

@@ -72,7 +72,7 @@ spec fn holds(intervals: [Interval], index: Int, depth: Int) -> Bool {
 // to a new layer above that instead, but never to anything below.
 spec fn is_placed(found: Link, intervals: [Interval]) -> Bool {
   holds(intervals, found.beside, found.description.depth) and match found.description.position {
-    :stated(depth) => holds(intervals, found.interval, depth)
+    :stated(depth, _) => holds(intervals, found.interval, depth)
     :free | :fragment | :adrift => found.interval == found.beside
     :crowded => found.interval == found.beside
       or (found.interval < found.beside
@@ -159,7 +159,7 @@ pub fn link(descriptions: [Description], intervals: [Interval]) -> List<Link> {
     beside = interval_at(intervals, description.depth) else panic("a drawn row is within the log")
     had_choice = description.position is :crowded and first_unpassed < beside
     interval = match description.position {
-      :stated(depth) => interval_at(intervals, depth)
+      :stated(depth, _) => interval_at(intervals, depth)
         else fail problems.at(description.line, "{meters(depth)} m isn't within the logged depth")
       :crowded if had_choice => first_set(is_waiting, first_unpassed, beside)
       :crowded | :free | :fragment | :adrift => beside
@@ -237,17 +237,27 @@ fn mark_doubts(edit links: List<Link>, intervals: [Interval]) {
 
   is_new = new_layers(intervals)
 
-  // A fragment may be just the end of another description, so its layer may still have none.
-  var described = Set<Size>()
-  for found in links {
-    if found.description.position is not :fragment { described.add(found.interval) }
+  // The first link to each interval. A fragment may be just the end of another description, so its
+  // layer may still have none.
+  var first_links = Map<Size, Size>()
+  for index, found in reverse links {
+    if found.description.position is not :fragment { first_links[found.interval] = index }
   }
 
+  // Below a description, only its own spill counts, since anything else may be just a note.
+  var spilled_to = Set<Size>()
   for index in reverse 0..links.size {
     current = copy links[index]
-    runs_out = current.had_choice
-      and current.interval < current.beside
-      and not described.has(first_set(is_new, current.interval + 1, current.beside))
+    var runs_out = false
+    if current.had_choice and current.interval < current.beside {
+      next_layer = first_set(is_new, current.interval + 1, current.beside)
+      is_described_above = first_links.get(next_layer) is some(first) and first < index
+      runs_out = not is_described_above and not spilled_to.has(next_layer)
+    }
+
+    if current.description.position is :crowded { spilled_to.add(current.interval) }
+    if not current.description.position.is_pushed_down() { spilled_to = Set() }
+
     is_shifted = links.get(index + 1) is some(next)
       and next.description.position is :crowded
       and (next.is_doubtful or next.interval == current.interval)

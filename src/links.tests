@@ -24,16 +24,20 @@ test "gaps, and a rock that resumes below one, aren't waiting for a description"
 }
 
 test "a stated depth wins, and a boundary belongs to the layer below it" {
-  expect linked("abc", [(0, :stated(200)), (100, :stated(99)), (200, :stated(100))]) == "2 0 1"
+  expect linked("abc", [
+    (0, :stated(200, false)),
+    (100, :stated(99, false)),
+    (200, :stated(100, false)),
+  ]) == "2 0 1"
 }
 
 test "a depth stated further down doesn't make the layers above it lose their turn" {
-  expect linked("abccd", [(0, :free), (100, :stated(400)), (200, :crowded), (300, :crowded)])
+  expect linked("abccd", [(0, :free), (100, :stated(400, true)), (200, :crowded), (300, :crowded)])
     == "0 3 1 2"
 }
 
 test "a stated depth outside the log is refused" {
-  expect linked(" ab", [(100, :stated(each(99, 300)))]) fails Problem { line: 7, .. }
+  expect linked(" ab", [(100, :stated(each(99, 300), false))]) fails Problem { line: 7, .. }
 }
 
 test "too few crowded descriptions are all in doubt" {
@@ -43,6 +47,19 @@ test "too few crowded descriptions are all in doubt" {
 test "a fragment doesn't make up for a description that's lacking" {
   expect linked("abcc", [(0, :free), (200, :crowded), (300, :crowded)]) == "0 1 2"
   expect linked("abcc", [(0, :free), (200, :crowded), (300, :fragment)]) == "0 1? 2?"
+}
+
+test "the count goes on past a stated depth only if that's pushed down too" {
+  (position, expected) =
+    each((Position.stated(0, true), "0 1 0 2"), (:stated(0, false), "0 1? 0 2"))
+
+  expect linked("abcccc", [(0, :free), (200, :crowded), (400, position), (500, :crowded)])
+    == expected
+}
+
+test "a stated depth makes up for a description that's lacking only from above" {
+  expect linked("abcc", [(0, :free), (100, :stated(200, true)), (200, :crowded)]) == "0 2 1"
+  expect linked("abcc", [(0, :free), (200, :crowded), (300, :stated(200, true))]) == "0 1? 2"
 }
 
 test "one too many is in doubt, and so is the one that may be about a gap" {
@@ -67,7 +84,7 @@ test "a rock resumes below any number of gaps, but not below another rock" {
 }
 
 test "a description that isn't pushed down begins a new run" {
-  position: Position = each(:free, :stated(200))
+  position: Position = each(:free, :stated(200, false), :stated(200, true))
   expect linked("abccdd", [
     (0, :free),
     (100, :crowded),
@@ -78,10 +95,10 @@ test "a description that isn't pushed down begins a new run" {
 }
 
 test "the exception goes by where the run's first description went, not where it starts" {
-  expect linked("abbb", [(100, :stated(0)), (200, :crowded), (300, :crowded)]) == "0 1? 1?"
+  expect linked("abbb", [(100, :stated(0, false)), (200, :crowded), (300, :crowded)]) == "0 1? 1?"
   expect linked("abcc", [
     (0, :free),
-    (0, :stated(200)),
+    (0, :stated(200, false)),
     (100, :crowded),
     (200, :crowded),
     (300, :crowded),
