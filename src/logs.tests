@@ -411,6 +411,52 @@ test "no layer above a lost page takes another's description without a mark" (
   }
 }
 
+// Loses each middle page in turn. Each bed is described, and its text begins with its number.
+fn expect_lost_pages_are_noticed(beds: [Bed], page_rows: Few, spacing: Int) {
+  var drawing = List<Text>()
+  for number, bed in beds {
+    drawing.grow_by(bed.thickness, "R{number}  |         |       ")
+  }
+
+  strip = description_strip(beds, spacing)
+  for lost_page in 1..(drawing.size - 1) / page_rows {
+    log = read_strips(drawing, strip, page_rows, lost_page)
+    for link in log.links.filter(link => not link.is_doubtful) {
+      number = link.description.text.words().get(1) else panic("a description names its bed")
+      expect log.intervals[link.interval].material == :rock("R{number}")
+    }
+  }
+}
+
+// A spill can only be seen to reach a page's second row if the page has one.
+type Several = Few where it >= 2
+
+test "nor does any layer below one" (beds: List<(Few, Few)>, page_rows: Several, is_spaced: Bool) {
+  unbroken = beds.first_items(7).map(((thickness, description_lines)) => {
+    Bed { thickness, description_lines, has_gap_below: false }
+  })
+
+  expect_lost_pages_are_noticed(unbroken, page_rows, if is_spaced { 1 } else { 0 })
+}
+
+// Random logs would only sample these. There's room below the first bed's description.
+test "whatever two beds spill from the lost page" {
+  page_rows: Few = each(2, 3)
+  spacing = each(0, 1)
+  thick = Bed { thickness: page_rows + 1, description_lines: 1, has_gap_below: false }
+  for upper_lines in 1..=4 {
+    for lower_lines in 1..=4 {
+      for thickness in 1..=2 {
+        upper = Bed { ..thick, thickness, description_lines: upper_lines }
+        lower = Bed { ..thick, thickness: 1, description_lines: lower_lines }
+        for top in [Bed { ..thick, thickness: page_rows }, thick] {
+          expect_lost_pages_are_noticed([top, upper, lower, thick, thick], page_rows, spacing)
+        }
+      }
+    }
+  }
+}
+
 // A joint is in the last bed's rock, so after lost core it's a rock that resumes.
 type Feature = bed | joint | lost_core | uncored
 data Stretch { feature: Feature, thickness: Few, description_lines: Few, has_note: Bool }
