@@ -27,7 +27,7 @@ depth, in every rule, is the one that those give. No rock is spent on a label's 
 6. A description stays whole and goes to the layer that it describes, however far it spills. If
    that layer is in doubt, I'm told. It's only split at skipped depth or by rule 9, and then I'm told.
 7. Where a spill leaves a description to spare, I'm told of each one that it may have displaced,
-   whatever its run opens with.
+   whatever its run opens with. That includes the run's first, if it may be from a lost page.
 8. A mark never changes a link, an interval or a specimen.
 9. Text at the top of a page is never joined to an unstarred description across an empty row. Where
    it's split off on a guess, I'm told.
@@ -62,6 +62,8 @@ depth, in every rule, is the one that those give. No rock is spent on a label's 
   Rows with nothing drawn or written at a page's top or foot aren't counted.
 - A description that starts above or below a page's drawn rows counts as beside the last drawn row
   above it, for its link and for the exception to the rule for spare descriptions.
+- If a page after skipped depth has only one drawn row, all of its text counts as starting no lower
+  than its second.
 - A rock that resumes below a gap is listed as a new layer, and doesn't repeat the description.
 - Text is in doubt if it starts above or below a page's drawn rows without having been pushed there,
   or has no star and opens a page that follows skipped depth. A doubt doesn't change the exit code.

@@ -185,6 +185,9 @@ A note that's pushed down can take a layer's place, so that each description aft
 - A spare one is marked, and so is every pushed-down one above it in its run. The exception is any
   that starts beside the layer or gap that the run's first description went to, so long as it and all
   before it in the run went there too.
+- A run may have **begun on a lost page** if its first description has no `@` depth, and starts no
+  lower than the second drawn row of a page after skipped depth. Each of its spare descriptions is
+  marked, and so are all above them in the run, the first too, with no exception.
 
 A description that's pushed past a whole layer or gap can also be marked where there are too few
 descriptions to go round, or too many. In telling whether there are too few, a later description
@@ -208,6 +211,8 @@ A wrong link can still go unmarked:
 - if it has no star and opens a page, and is joined to a description that ends the page before,
   because that one has a star or there's no empty row between them
 - if a page is lost and no depth is skipped, as when it's the first or the last that's drawn
+- if it's from a lost page, but its run has none to spare, or starts below the second drawn row of
+  the page after the gap, or on a later page
 - if it wasn't pushed down, but was written beside the wrong layer or given the wrong depth.
 
 ## What's proved, and what's tested
@@ -259,14 +264,16 @@ next page doesn't change the report, and that can fail if the row's label is rou
 **Descriptions.** It isn't proved that a pushed-down description goes to the right layer, or that
 it's marked whenever it doesn't. Gathering lines into descriptions and reading their `@` depths are
 only tested. So is telling where each starts, and whether it's pushed down, has nothing to place it,
-or lies below skipped depth. From there on, these are proved:
+or lies below skipped depth, and by how many rows. From there on, these are proved:
 - Linking descriptions to layers doesn't drop, repeat or alter any.
 - One with an `@` depth goes to the layer or gap at that depth. Any other goes to the one that it
   starts beside, or if it's pushed down, perhaps to a layer above that no earlier one went to.
-- Text that nothing places is marked. Any other that isn't pushed down never is.
+- Text that nothing places is marked, and one with an `@` depth never is. Any other that isn't pushed
+  down is marked only if it opens a run that may have begun on a lost page, and has one to spare.
 - A spare description is marked, and so are the pushed-down ones above it in its run, but for the
   exception under "When a link is in doubt". That exception never covers one that has moved from where
   it starts, or gone to another layer or gap than the description before it.
+- In a run that may have begun on a lost page, a spare one and all above it are marked.
 - A pushed-down description that goes back above skipped depth is marked.
 - Marking a description changes nothing else about any link.
 

@@ -10,6 +10,7 @@ pub data Cell {
   depth: Depth?,                        // It's none above or below all that a page draws.
   is_padding: Bool = false,             // It's among the empty rows at a page's top or foot.
   follows_skipped_depth: Bool = false,  // The page before this row may have been lost.
+  is_just_below_skip: Bool = false,     // A description could be pushed to here from such a page.
   last_skip: Depth = 0,                 // Where the pages last began to skip depth, down to here.
 }
 
@@ -24,12 +25,13 @@ pub type Position =
 pub fn Position.is_pushed_down(self) -> Bool { self is :crowded | :fragment | :stated(_, true) }
 
 // `depth` is that of the drawn row that it starts beside, or else of the last one above it.
-// `last_skip` is that of its first cell.
+// `is_just_below_skip` and `last_skip` are those of its first cell.
 pub data Description {
   line: Int,
   depth: Depth,
   text: Text,
   position: Position,
+  is_just_below_skip: Bool = false,
   last_skip: Depth = 0,
 }
 
@@ -76,6 +78,7 @@ pub fn gather(cells: [Cell], log_top: Depth) -> List<Description> {
         depth,
         text,
         position,
+        is_just_below_skip: cell.is_just_below_skip,
         last_skip: cell.last_skip,
       })
 

@@ -42,12 +42,19 @@ spec fn stays_with(links: [Link], first: Int, index: Int) -> Bool {
     and every i in first..index + 1 { links[i].interval == links[first].interval }
 }
 
-// Whether a description is at or above a spare one in its run, and doesn't stay with its first.
+spec fn may_be_from_a_lost_page(description: Description) -> Bool {
+  description.is_just_below_skip and description.position is not :stated(_, _)
+}
+
+// Whether a description is at or above a spare one in its run, and neither is its first nor stays
+// with it. There's no such exception in a run that may have begun on a lost page.
 spec fn may_be_displaced(links: [Link], intervals: [Interval], index: Int) -> Bool {
-  0 <= index < links.size and any first in 0..index {
-    not stays_with(links, first, index) and any spare in index..links.size {
-      is_run(links, first, spare) and is_spare(links, intervals, spare)
-    }
+  0 <= index < links.size and any first in 0..index + 1 {
+    (may_be_from_a_lost_page(links[first].description)
+        or (first < index and not stays_with(links, first, index)))
+      and any spare in index..links.size {
+        is_run(links, first, spare) and is_spare(links, intervals, spare)
+      }
   }
 }
 
@@ -105,11 +112,18 @@ pub fn link(descriptions: [Description], intervals: [Interval]) -> List<Link> {
     }
   }
 
-  // Text that nothing places is always in doubt, and text that places itself never is.
+  // Text that nothing places is always in doubt. Text that places itself only is if it may be from
+  // a lost page, and its run has a description to spare.
   claim if succeeds {
-    every found in result {
-      if found.description.position is not :crowded {
-        found.is_doubtful == (found.description.position is :fragment | :adrift)
+    every i, found in result {
+      match found.description.position {
+        :fragment | :adrift => found.is_doubtful
+        :stated(_, _) => not found.is_doubtful
+        :free => found.is_doubtful
+          == (found.description.is_just_below_skip and any spare in i..result.size {
+            is_run(result, i, spare) and is_spare(result, intervals, spare)
+          })
+        :crowded => true
       }
     }
   }
@@ -269,7 +283,8 @@ fn mark_doubts(edit links: List<Link>, intervals: [Interval]) {
 
 // A note that's pushed down takes a layer's turn, and each description after it slips by one, until
 // one is left to spare. Any above that in its run could be the note. But one that starts beside the
-// interval that the run began with hasn't been pushed out of it, until the run goes elsewhere.
+// interval that the run began with hasn't been pushed out of it, until the run goes elsewhere. That
+// doesn't hold if the run may have begun on a lost page, and then even its first is in doubt.
 fn mark_spares(edit links: List<Link>, intervals: [Interval]) {
   claim same_but_for_marks(links, old links)
   claim every i in 0..links.size {
@@ -297,7 +312,9 @@ fn mark_spares(edit links: List<Link>, intervals: [Interval]) {
     invariant every i in 0..links.size {
       links[i].is_doubtful
         == ((old links)[i].is_doubtful
-          or (i <= settled and may_be_displaced(old links, intervals, i)))
+          or (i <= settled
+            and (i < run_start or run_start < settled)
+            and may_be_displaced(old links, intervals, i)))
     }
 
     interval = links[index].interval
@@ -308,9 +325,12 @@ fn mark_spares(edit links: List<Link>, intervals: [Interval]) {
       has_gone_elsewhere = false
     } else if is_resumed or interval == links[index - 1].interval {
       began_with = links[run_start].interval
+      opening = links[run_start].description
+      has_lost_start = opening.is_just_below_skip and opening.position is not :stated(_, _)
+      if has_lost_start { links[run_start].is_doubtful = true }
       for above in settled + 1..index + 1 {
         if links[above].interval != began_with { has_gone_elsewhere = true }
-        if has_gone_elsewhere or links[above].beside != began_with {
+        if has_lost_start or has_gone_elsewhere or links[above].beside != began_with {
           links[above].is_doubtful = true
         }
       }

@@ -169,7 +169,7 @@ fn description_cells(
 ) -> List<Cell> {
   first = page.rows.find_where(row => not row.is_empty()) else page.rows.size
   last = page.rows.find_last_where(row => not row.is_empty()) else -1
-  var cells = List<Cell>()
+  var cells = List<Cell>(), drawn_above = 0
   for index in 0..page.rows.size {
     if page.rows[index].is_repeat { continue }
     cells.push(Cell {
@@ -178,8 +178,11 @@ fn description_cells(
       depth: row_depths[index],
       is_padding: index < first or index > last,
       follows_skipped_depth: follows_skipped_depth and index == first,
+      is_just_below_skip: follows_skipped_depth and drawn_above < 2,
       last_skip,
     })
+
+    if page.rows[index].is_drawn() { drawn_above += 1 }
   }
 
   cells

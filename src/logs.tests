@@ -228,6 +228,39 @@ test "a description that may be about a lost page's layer is in doubt" {
   expect described(log) == [(0, "Pale, fine", false), (1, "Dark shale", true), (3, "Gray", false)]
 }
 
+// Returns the marks of a page that follows skipped depth, with room above it.
+fn marks_after_skip(rows: [Str]) -> List<Bool> {
+  above: List<Str> = [
+    "#",
+    "0    |SST |         |       |",
+    "1    |SST |         |       |",
+    "Scale: 1 m per row",
+    "#",
+  ]
+
+  read_lines(above + rows).links.map(link => link.is_doubtful)
+}
+
+test "below skipped depth, the marks go from a run's first description to its last spare" {
+  (opening, is_marked) = each(("* Coal", true), ("coal", true), ("* @8 Shale", false))
+  expect marks_after_skip([
+    "8    |SHL |         |       | {opening}",
+    "     |SHL |         |       | * Dark",
+    "     |SHL |         |       | * Joint",
+    "     |LST |         |       | * Gray",
+  ]) == [is_marked, is_marked, is_marked, false]
+}
+
+test "a blank row doesn't count towards a page's second drawn row" {
+  (second, is_marked) = each(("    |         |       ", true), ("    |         |   X   ", false))
+  expect marks_after_skip([
+    "8    |COA |         |       |",
+    "     |{second}|",
+    "     |SHL |         |       | * Coal",
+    "     |SHL |         |       | * Dark",
+  ]) == [is_marked, is_marked]
+}
+
 test "a run carries on through text that spills over skipped depth" {
   log = read_lines([
     "#",
