@@ -1027,7 +1027,7 @@ test "an order is cut from a log where only some pages begin with a repeat" with
   })
 }
 
-test "a repeat's label may be rounded" with scenarios {
+test "a repeat's label may be rounded, even if it's the page's only one" with scenarios {
   log = """
     Key: Sandstone = ::::
     Key: Shale = ----
@@ -1060,6 +1060,43 @@ test "a repeat's label may be rounded" with scenarios {
 
     """
   expect_report(log, report, [], "--skip-repeats --length 400")
+}
+
+test "a repeat's rounded label costs no specimen" with scenarios {
+  log = """
+    Scale: 1 m per 3 rows
+    Depth | Rock | Fractures | Missing | Description
+    0.000 | SST  |           |         |
+          | SST  |           |         |
+    0.667 | SST  |           |         |
+
+    Scale: 1 m per 3 rows
+    Depth | Rock | Fractures | Missing | Description
+    0.667 | SST  |           |         |
+    1.000 | SHL  |           |         |
+          | SHL  |           |         |
+          | SHL  |           |         |
+          | LST  |           |         |
+          | LST  |           |         |
+          | LST  |           |         |
+    """
+  report = """
+    Layers and gaps
+    Top (m)  Bottom (m)  Length (mm)  Material  Description
+      0.000       1.000         1000  SST
+      1.000       2.000         1000  SHL
+      2.000       3.000         1000  LST
+
+    No fractures
+
+    3 specimens of 1000 mm
+    No.  Top (m)  Bottom (m)  Rock
+      1    0.000       1.000  SST
+      2    1.000       2.000  SHL
+      3    2.000       3.000  LST
+
+    """
+  expect_report(log, report, [], "--skip-repeats --length 1000")
 }
 
 test "two rows that are drawn again are still refused" with scenarios {
