@@ -905,9 +905,8 @@ fn print_leaves(leaves: [Leaf], millimeters: Int, has_repeats: Bool) -> Text {
   for leaf in leaves {
     heading = "Scale: {millimeters} mm per 3 rows\nDepth|Rock|Fractures|Missing|Description\n"
     if has_repeats and number > 0 and leaf.opening is not :no_repeat {
-      // A rounded label would become the page's first, and move it.
-      is_labeled = leaf.opening is :whole_row and millimeters % 3 == 0
-      label = if is_labeled { meters((number - 1) * millimeters / 3) } else { "     " }
+      is_labeled = leaf.opening is :whole_row
+      label = if is_labeled { meters(((number - 1) * millimeters + 1) / 3) } else { "     " }
       text.add(
         "\n{heading}{label}|{last_strips}|{if leaf.opening is :drawing { "" } else { last_text }}\n"
       )

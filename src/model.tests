@@ -315,29 +315,50 @@ test "every kind of joint matches the model" {
   }
 }
 
-// Leaves each repeat blank, or returns no pages if one disputes sound rock or a page has no scale.
+// Leaves the row blank, and unlabeled too if the page has enough labels without it.
+fn blanked(page: Drawing, row: Int) -> Drawing {
+  var lines = page.lines
+  lines[row] = Line { ..lines[row], label: none, mark: :blank }
+  needed = if page.height.line.is_empty() { 2 } else { 1 }
+  if lines.count(line => line.label is not none) < needed {
+    lines[row].label = page.lines[row].label
+  }
+
+  Drawing { ..page, lines }
+}
+
+fn lies_at(page: Drawing, row: Int, top: Int, bottom: Int) -> Bool {
+  tops = row_tops(page) else return false
+  (tops[row] - top).abs() < millimeter and (tops[row + 1] - bottom).abs() < millimeter
+}
+
+// Leaves each repeat blank. Returns no pages if one disputes sound rock or is wrongly labeled, or a
+// page has no scale.
 fn without_repeats(pages: [Drawing]) -> List<Drawing> {
   var kept = List<Drawing>(), above: (Int, Int, Mark)? = none
-  for page in pages {
-    var lines = page.lines
-    tops = row_tops(page) else []
-    if tops.is_empty() and lines.any(line => line.mark != :blank) { return [] }
-    if lines.find_where(line => line.mark != :blank) is some(first)
+  for printed in pages {
+    var page = printed
+    if printed.lines.find_where(line => line.mark != :blank) is some(first)
         and above is some((top, bottom, mark))
-        and (tops[first] - top).abs() < millimeter
-        and (tops[first + 1] - bottom).abs() < millimeter
-        and read_slowly(kept + [page]) is none {
-      repeat = lines[first].mark
-      agrees = repeat.fracture == " " and repeat.material == mark.material
+        and (lies_at(printed, first, top, bottom)
+          or lies_at(blanked(printed, first), first, top, bottom))
+        and read_slowly(kept + [printed]) is none {
+      repeat = printed.lines[first]
+      agrees = repeat.mark.fracture == " " and repeat.mark.material == mark.material
       if mark is :sand | :other_sand | :shale and not agrees { return [] }
-      lines[first].mark = :blank
+      if repeat.label is some(label) and (label * millimeter - top).abs() >= millimeter {
+        return []
+      }
+
+      page = blanked(printed, first)
     }
 
-    if lines.find_last_where(line => line.mark != :blank) is some(last) {
-      above = (tops[last], tops[last + 1], lines[last].mark)
+    if page.lines.find_last_where(line => line.mark != :blank) is some(last) {
+      tops = row_tops(page) else return []
+      above = (tops[last], tops[last + 1], page.lines[last].mark)
     }
 
-    kept.push(Drawing { ..page, lines })
+    kept.push(page)
   }
 
   kept
@@ -388,6 +409,32 @@ test "every kind of repeat, and of near miss, matches the model" {
       }
     }
   }
+}
+
+// This needs no rule for what a repeat is. The lower page has two labels of its own, but a poor
+// scale may put the copy too far out of line to be skipped.
+test "a copied row's label, rounded either way, never moves the page that it's copied to" {
+  height = each(RowHeight.thirds, :thirds_by_labels, :five, :five_by_labels)
+  var accepted = 0
+  for rounding in Rounding.all {
+    for start in [Skip.nothing, :a_third, :a_half, :five_thirds] {
+      for unlabeled in 0..=3 {
+        upper = Sheet { skip: start, height, rounding, unlabeled: 0, marks: [:shale, :sand] }
+        lower = Sheet { ..upper, skip: :nothing, unlabeled, marks: [:sand, :lost, :sand, :shale] }
+        pages = draw([upper, lower])
+        plain = report_of(pages, 1, 0) else continue
+        last = pages[0].lines[1]
+        for label in [round_down(last.top), round_up(last.top)] {
+          copied = Drawing { height, lines: [Line { ..last, label }] + pages[1].lines }
+          report = report_of([pages[0], copied], 1, 0, :skip_for_cutting) else continue
+          expect report == plain
+          accepted += 1
+        }
+      }
+    }
+  }
+
+  expect accepted > 0
 }
 
 type Labeling = Rounding where it is not :no_label

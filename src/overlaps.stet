@@ -53,13 +53,30 @@ pub spec fn is_as_sound(
   }
 }
 
-// Whether `kept` is the page with nothing drawn on its first drawn row, and with the same labels.
+// Whether the page has enough labels for its scale, without any on the row at `index`.
+spec fn has_other_labels(page: Page, index: Int) -> Bool {
+  any first in 0..page.rows.size {
+    first != index
+      and page.rows[first].label is not none
+      and (page.scale is not none or any second in first + 1..page.rows.size {
+        second != index and page.rows[second].label is not none
+      })
+  }
+}
+
+// Whether `kept` is the page with nothing drawn on its first drawn row. That row's label is left
+// only if the page needs it.
 pub spec fn is_rubbed_out(kept: Page, page: Page) -> Bool {
   kept.scale == page.scale
     and kept.rows.size == page.rows.size
     and every index in 0..page.rows.size {
       if index == start_of(page) {
-        not has_core(kept.rows[index]) and kept.rows[index].label == page.rows[index].label
+        not has_core(kept.rows[index])
+          and if has_other_labels(page, index) {
+            kept.rows[index].label is none
+          } else {
+            kept.rows[index].label == page.rows[index].label
+          }
       } else {
         kept.rows[index] == page.rows[index]
       }
