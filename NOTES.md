@@ -9,13 +9,11 @@
   - has text that isn't the earlier row's
   - with `--length` or `--order`, shows missing core or another rock, where the earlier page draws
     sound rock. With neither, nothing is cut, so it's listed as the earlier page draws it.
-- **Should a rounded label on a repeat be taken as exact?** It is, since it "still counts" and is its
-  page's first. So copying a row with such a label moves the page as any rounded first label does,
-  and rule 13 can't hold there.
 
 ## Rules that must always hold
 A page's first label is taken as exact, and so is its last where there's no `Scale:` line. A row's
 depth, in every rule, is the one that those give. No rock is spent on a label's having been rounded.
+A repeat's label counts among them only if its page needs it.
 
 1. Layers and gaps cover the logged depth exactly, in whole millimeters, without overlap.
 2. No specimen includes a fracture, missing core or a change of rock. A fracture mark rules out the
@@ -36,8 +34,8 @@ depth, in every rule, is the one that those give. No rock is spent on a label's 
 11. A request never gets more than its count, and is short only if no way of cutting what earlier
     requests left would give it more.
 12. Adding a request at the end never moves or removes an earlier one's specimens.
-13. With `--skip-repeats`, copying a page's last row to the top of a page that follows straight on, at
-    the same scale, doesn't change the report.
+13. With `--skip-repeats`, copying a page's last drawn row to the next, as a repeat, doesn't change
+    the report, even if its label is rounded.
 14. A log that's accepted without `--skip-repeats` gets the same report with it.
 15. Adding a note below all other text, with an `@` depth or with room above it, never takes a mark
     off.
@@ -96,7 +94,9 @@ depth, in every rule, is the one that those give. No rock is spent on a label's 
   line at fault is the one that's named.
 - A Count, like a Length, may have a plus sign or leading zeros. One above 2^63 - 1 is refused.
 - An order has to be a file, and not `-`. A warning about a request names that file as well as the line.
-- A repeat is told by its exact depths, before they're rounded to millimeters.
+- A repeat is told by its exact depths, before they're rounded to millimeters. It's enough that it
+  lines up either with its own label or without. The page is read without that label in both cases,
+  if it has enough others, so it can leave a gap or be refused just as it would with no repeat.
 - A repeat's text is the earlier row's if it has the same words, whatever its spaces or its star.
 - Blank rows just below a repeat count as being at the top of their page. A page that draws nothing
   but a repeat counts as drawing nothing, though it still needs a scale and a label.

@@ -165,8 +165,12 @@ have one and others not. Any other overlap is still refused, such as two rows th
 or a first row that starts at the same depth but is half as tall.
 - The log is read as though that line weren't there, with no warning. Its depth is listed once, as
   the earlier page draws it. Lines are still numbered as in the file.
-- It keeps its place on its page's scale, and its label counts, even if it's the page's only one. If
-  that label is rounded, it moves the page as any rounded first label does.
+- It keeps its place on its page's scale. Its label, if it has one, has to be less than a millimeter
+  from the top of the row that it repeats.
+- Where the page has enough labels without the repeat's, it's read by those alone. That takes two,
+  or one and a `Scale:` line.
+- Where the page needs the repeat's label, it counts like any other. If it's rounded, it then moves
+  the page, which can cost specimens with no warning. Give the page another label that's exact.
 - It isn't an empty row. A description runs on past it, star or no star, and its text isn't printed
   twice.
 
@@ -250,16 +254,19 @@ stretches, how it labels them, and which requests get a warning are only tested.
 
 **Repeats.** With `--skip-repeats`, the rules above hold for the rows that aren't skipped, and:
 - A skipped row is its page's first drawn one. Its top and bottom are each less than a millimeter
-  from those of the last row drawn before it. Its page keeps its scale, its labels and its other rows.
+  from those of the last row drawn before it, going by its page's labels either with its own or
+  without. Its own is less than a millimeter from that row's top.
+- Its page keeps its `Scale:` line and its other rows, and keeps that label only if it needs it.
 - No log is accepted if a skipped row has a fracture mark where the earlier page draws sound rock.
   That's checked on every run.
 - No specimen reaches more than a millimeter into a skipped row that shows a fracture, missing core or
-  another rock. That needs the stricter check which `--length` and `--order` turn on, and turning it
-  on is only tested.
+  another rock. If its label isn't needed, that's the depth that the row covers both with the label
+  and without. This needs the stricter check which `--length` and `--order` turn on, and turning it on
+  is only tested.
 
 It's only tested that every repeat is skipped, that none of its text is lost or printed twice, and
 that the option changes nothing in a log that's accepted without it. So is that copying a row to the
-next page doesn't change the report, and that can fail if the row's label is rounded.
+next page as a repeat doesn't change the report, even if its label is rounded.
 
 **Descriptions.** It isn't proved that a pushed-down description goes to the right layer, or that
 it's marked whenever it doesn't. Gathering lines into descriptions and reading their `@` depths are

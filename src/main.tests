@@ -1099,6 +1099,37 @@ test "a repeat's rounded label costs no specimen" with scenarios {
   expect_report(log, report, [], "--skip-repeats --length 1000")
 }
 
+// Line 7 repeats line 3, and is followed by rows with these labels.
+fn log_with_labels(scale: Str, labels: [Str]) -> Text {
+  heading = "Depth|Rock|Fractures|Missing|Description"
+  rows = labels.map(label => "{label.pad_end(5)}|SST |         |       |\n")
+  "Scale: 1 m per 3 rows\n{heading}\n1.000|SST |         |       |\n\n{scale}\n{heading}\n{rows.join("")}"
+}
+
+test "a repeat's label has to be its row's depth, even where the page doesn't need it"
+    with scenarios {
+  label = each("0.999", "1.001", "1.333", "7.000")
+  expect_refusal(
+    log_with_labels(each("Scale: 1 m per 3 rows", ""), [label, "1.333", "", "", "2.333"]),
+    "--skip-repeats",
+    "line 7: this row repeats line 3, but is labeled {label} m, which isn't that row's depth",
+  )
+}
+
+test "with no Scale line, a repeat's label counts only if the page has just one other"
+    with scenarios {
+  with_tool(() => {
+    needed = run_command("--skip-repeats", input: log_with_labels("", ["1.000", "", "", "2.000"]))
+    expect needed.stdout.contains("1.000       2.333         1333  SST\n")
+
+    // By the other two alone, the copy is 3 mm out of line, and so is the rest of the page.
+    labels: List<Str> = ["1.000", "", "", "", "", "", "", "", "", "4.000", "4.333"]
+    spare = run_command("--skip-repeats", input: log_with_labels("", labels))
+    expect spare == run_command("", input: log_with_labels("", labels[1..]))
+    expect spare.stdout.contains("1.333       1.336            3  (not logged)\n")
+  })
+}
+
 test "two rows that are drawn again are still refused" with scenarios {
   log = """
     Key: Sandstone = ::::

@@ -83,7 +83,12 @@ pub spec fn is_rubbed_out(kept: Page, page: Page) -> Bool {
     }
 }
 
-// Whether `kept` is the page without a first row that repeats the last one of `above`.
+pub spec fn lies_on_foot(page: Page, index: Int, above: Page) -> Bool {
+  is_near(page, index, above, end_of(above) - 1) and is_near(page, index + 1, above, end_of(above))
+}
+
+// Whether `kept` is the page without a first row that repeats the last one of `above`. That row's
+// depth may be taken with its own label or without.
 pub spec fn is_without_repeat(
   kept: Page,
   page: Page,
@@ -94,8 +99,10 @@ pub spec fn is_without_repeat(
   is_drawn(page)
     and is_drawn(above)
     and is_rubbed_out(kept, page)
-    and is_near(page, start_of(page), above, end_of(above) - 1)
-    and is_near(page, start_of(page) + 1, above, end_of(above))
+    and (lies_on_foot(kept, start_of(page), above) or lies_on_foot(page, start_of(page), above))
+    and (if page.rows[start_of(page)].label is some(depth) {
+      rounded_down(above, end_of(above) - 1) <= depth <= rounded_up(above, end_of(above) - 1)
+    })
     and is_as_sound(page.rows[start_of(page)], above.rows[end_of(above) - 1], key, is_for_cutting)
 }
 

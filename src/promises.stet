@@ -76,7 +76,8 @@ pub proof fn ordered_specimens_are_sound(
 }
 
 // A specimen that's sound by the rows that were read is sound by the repeats that were skipped too,
-// but for the millimeter by which they may be out of line.
+// but for the millimeter by which they may be out of line. If a repeat's label was rubbed out, its
+// depth is what the page gives it both with that label and without.
 pub proof fn skipping_hides_no_flaw(text: Str, specimen: Piece) {
   claim if pages.parse(text) returns document
       and read(text, :skip_for_cutting) returns log
@@ -84,7 +85,8 @@ pub proof fn skipping_hides_no_flaw(text: Str, specimen: Piece) {
     every number, page in document.pages {
       first = start_of(page)
       if page != log.document.pages[number]
-          and touches(page, first, specimen.top + 1, specimen.bottom - 1) {
+          and touches(page, first, specimen.top + 1, specimen.bottom - 1)
+          and touches(log.document.pages[number], first, specimen.top + 1, specimen.bottom - 1) {
         printed = page.rows[first]
         not printed.is_fractured
           and not printed.is_missing

@@ -3,6 +3,7 @@ part of logs
 
 import ./blanks
 import ./cores { Core }
+import ./depths { meters }
 import ./drawings { end_of, start_of }
 import ./overlaps { is_without_repeat }
 import ./pages { Page, PrintedRow }
@@ -32,7 +33,7 @@ fn last_drawn_row(page: Page) -> DrawnRow? {
 }
 
 // Rubs out the page's first drawn row if it repeats `above`, which is the last in the core. The row
-// keeps its place and its label, so the page's scale doesn't change.
+// keeps its place, so that no other moves.
 fn skip_repeat(
   edit page: Page,
   above: DrawnRow,
@@ -49,28 +50,73 @@ fn skip_repeat(
   }
 
   index = page.rows.find_where(row => row.is_drawn()) else return
-  ruler = ruler_of(page)
-  is_level = ruler.is_level(index, above.ruler, above.index)
-    and ruler.is_level(index + 1, above.ruler, above.index + 1)
-  if not is_level { return }
 
-  // A repeat of the hole's first row can't be placed if rounding has put it just above 0 m.
-  is_refused = core.overlaps(place(page, index, ruler, key)) catch _ { true }
+  // A repeat can't be placed if its label doesn't fit the others, or if it's of the hole's first
+  // row and rounding has put it just above 0 m.
+  is_refused = core.overlaps(place(page, index, ruler_of(page), key)) catch _ { true }
   if not is_refused { return }
 
+  // A scale that's taken from labels further down may drift before it gets up to the repeat.
+  kept = without_row(page, index)
+  if not lines_up(kept, index, above) and not lines_up(page, index, above) { return }
+
   repeat = page.rows[index]
+  top = above.ruler.top_of(above.index) else panic("the row above has been placed")
+  prove every earlier: Page {
+    if is_foot_of(above, earlier) { drawings.is_top_of(top, earlier, above.index) }
+  } by {
+    rounds_alike(above.ruler, earlier, above.index)
+  }
+
+  if repeat.label is some(depth) and not (top.above <= depth <= top.below) {
+    fail problems.at(
+      repeat.line,
+      "this row repeats line {above.printed.line}, but is labeled {meters(depth)} m, which isn't that row's depth",
+    )
+  }
+
   if addition(repeat, above.printed, key, repeats) is some(added) {
     fail problems.at(repeat.line, "this row repeats line {above.printed.line}, but shows {added}")
   }
 
+  page = kept
+}
+
+// Whether the page's labels put the row at `index` within a millimeter of `above`, top and bottom.
+fn lines_up(page: Page, index: Size, above: DrawnRow) -> Bool {
+  require index < page.rows.size
+  claim every earlier: Page {
+    if result and is_foot_of(above, earlier) { overlaps.lies_on_foot(page, index, earlier) }
+  }
+
+  ruler = ruler_of(page) catch _ { return false }
+  ruler.is_level(index, above.ruler, above.index)
+    and ruler.is_level(index + 1, above.ruler, above.index + 1)
+}
+
+// The row's label may be rounded, which would move the whole page, so it's left only if needed.
+fn without_row(take page: Page, index: Size) -> Page {
+  require index < page.rows.size
+  claim if index == start_of(old page) { overlaps.is_rubbed_out(result, old page) }
+
+  label = page.rows[index].label
   page.rows[index] = PrintedRow {
-    ..repeat,
+    line: page.rows[index].line,
+    label: none,
     pattern: "",
     is_fractured: false,
     is_missing: false,
     description: "",
     is_repeat: true,
   }
+
+  if not has_enough_labels(page) { page.rows[index].label = label }
+  page
+}
+
+fn has_enough_labels(page: Page) -> Bool {
+  first = page.rows.find_where(row => row.label is not none) else return false
+  page.scale is not none or page.rows.find_last_where(row => row.label is not none) != first
 }
 
 // Names anything that only the repeat shows, and that it isn't safe to lose. Without it, a specimen
