@@ -627,6 +627,37 @@ test "a tab in a description counts as a space" with scenarios {
   expect_report(log, report, [])
 }
 
+test "a character that can't be seen is neither cut as rock nor listed as a fracture"
+    with scenarios {
+  log = """
+    Depth | Rock | Fractures | Missing | Description
+    1.0   | SST  |           |         |
+    1.1   | \u{2800}    |           |         |
+          | SST  |     \u{2800}     |         |
+          | \u{7f}     |           |         |
+          | SST  |           |         |
+    """
+  report = """
+    Layers and gaps
+    Top (m)  Bottom (m)  Length (mm)  Material      Description
+      1.000       1.100          100  SST
+      1.100       1.200          100  (not logged)
+      1.200       1.300          100  SST
+      1.300       1.400          100  (not logged)
+      1.400       1.500          100  SST
+
+    No fractures
+
+    3 specimens of 100 mm
+    No.  Top (m)  Bottom (m)  Rock
+      1    1.000       1.100  SST
+      2    1.200       1.300  SST
+      3    1.400       1.500  SST
+
+    """
+  expect_report(log, report, [], "--length 100")
+}
+
 const example_log: [u8] = embed "../examples/bh7.txt"
 const example_report: [u8] = embed "../examples/bh7.out"
 
