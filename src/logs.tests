@@ -1,5 +1,7 @@
+import unicode
 import ./problems { Problem }
 import ./specimens
+import ./unseen
 
 // Reads a log in which a line that's just # stands for the heading.
 fn read_lines(lines: [Str]) -> StripLog {
@@ -855,13 +857,42 @@ test "a blank row with a zero-width space in it is still a gap" {
 }
 
 test "a character that can't be seen changes nothing, at the edge of a line, a strip or a name" {
-  unseen = each("\u{feff}", "\u{200b}", "\u{200e}", "\u{2060}")
+  hidden =
+    each("\u{feff}", "\u{200b}", "\u{200e}", "\u{2060}", "\u{0}", "\u{1b}", "\u{7f}", "\u{9f}")
   text = "\n{plain_log}\n"
   for at in 1..text.size {
     if [text[at - 1], text[at]].any(byte => byte is '\n' | '|' | '*' | ':' | '=') {
-      expect_reads_as_plain(read("{text[..at]}{unseen}{text[at..]}"))
+      expect_reads_as_plain(read("{text[..at]}{hidden}{text[at..]}"))
     }
   }
+}
+
+test "no character that can't be seen is a rock, a mark, a row or a description" {
+  // In a row, these are refused as line breaks.
+  breaks = "\n\r\u{b}\u{c}\u{85}\u{2028}\u{2029}"
+  for character in unseen.characters().filter(character => not breaks.contains("{character}")) {
+    blank = unicode.pad_end("{character}", 4)
+    log = read_lines([
+      "Key: {character}Sand{character} = {character}SST{character}",
+      "#",
+      "0    |SST |{blank}     |{blank}   |{character}",
+      "1{blank}|{blank}|         |       |",
+      "     |SST |         |       |",
+      "{character}",
+    ])
+
+    expect spans(log)
+      == [(0, 1000, :rock("Sand")), (1000, 2000, :not_logged), (2000, 3000, :rock("Sand"))]
+    expect log.links.is_empty() and not log.core.rows.any(row => row.is_fractured)
+  }
+}
+
+test "a line break is still refused if only a control character or U+2800 lies beyond it" {
+  ending = each("\r", "\u{b}", "\u{85}", "\u{2028}", "\u{2029}")
+  beyond = each("\u{0}", "\u{7f}", "\u{2800}")
+  expect read(
+    each("Hole 9{ending}{beyond}\n{plain_log}", "{beyond}{ending}{plain_log}")
+  ) fails Problem { line: 1, .. }
 }
 
 fn read_description(text: Str) -> StripLog {
