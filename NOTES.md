@@ -39,6 +39,7 @@ A repeat's label counts among them only if its page needs it.
 14. A log that's accepted without `--skip-repeats` gets the same report with it.
 15. Adding a note below all other text, with an `@` depth or with room above it, never takes a mark
     off.
+16. A character that can't be seen is never a rock or a mark.
 
 ## Other rules
 - Only the rock strip divides layers. A second description beside an unbroken pattern doesn't split
@@ -76,11 +77,12 @@ A repeat's label counts among them only if its page needs it.
   to go round, as it may be just the end of one.
 - Specimens start at the top of each unbroken piece. The saw's width is left between specimens, but
   not beside a fracture or a gap.
-- A character that can't be seen, such as a zero-width space, counts as blank at either end of a
-  line, a strip or a name. So it's never a rock or a mark by itself.
+- The characters that can't be seen are Unicode's spaces, controls and default ignorables, U+2800,
+  U+1D159, U+FFF9 to U+FFFB and U+13430 to U+1343F.
 - Each tab inside a description counts as one space.
 - A log has to be UTF-8, with lines that end in LF or CR LF. Any other line break inside a line is
-  refused, except a form feed.
+  refused, except a form feed. It's inside the line even if only a control character or U+2800 lies
+  beyond it.
 - The saw's width around a specimen reaches across a change of rock, and across a fracture or a gap
   that's narrower than it. It isn't left at a request's From or To.
 - A stretch is measured within the request's depths, and in full, even where its first specimen starts

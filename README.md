@@ -143,6 +143,9 @@ requests are still served, and the exit code stays 0.
   unless `Key:` lines give both the same name.
 - **Any mark** under Fractures or Missing applies to the whole row. Depth that's skipped or left
   blank between drawn rows is listed as a gap that's "not logged".
+- **A character that can't be seen** counts as blank at either end of a line, a strip or a name, so
+  it's never a rock or a mark. That includes a zero-width space, the blank braille pattern (U+2800) and
+  control characters. But a stray line break inside a line is refused.
 - **A description** begins at a `*` or after an empty row, and runs on down the strip, even onto the
   next page or below the last layer. It belongs to the layer or gap that it starts beside. But if the
   description above has pushed it down, it goes to the first layer that was passed over without one.

@@ -73,7 +73,7 @@ test "a bad command line or a missing file exits with 2" with scenarios {
 
 test "a log can't send control codes to the terminal" with scenarios {
   with_tool(() => {
-    result = run_command("-l 50", input: short_log.replace("SHL", "SHL\u{1b}"))
+    result = run_command("-l 50", input: short_log.replace("SHL", each("SHL\u{1b}", "S\u{1b}HL")))
     expect result.exit_code == 0 and not result.stdout.contains("\u{1b}")
   })
 }

@@ -45,7 +45,7 @@ pub fn parse(input: [u8]) -> List<Request> {
 
 fn split_fields(line: Int, bytes: [u8]) -> List<Text> {
   text = bytes.utf8() else fail problems.at(line, "this line isn't UTF-8")
-  if text.chars.any(character => is_control(character)) {
+  if text.chars.any(character => blanks.is_control(character)) {
     fail problems.at(line, "this line has a control character in it, such as a tab")
   }
 
@@ -54,8 +54,6 @@ fn split_fields(line: Int, bytes: [u8]) -> List<Text> {
   fields = rows.first() else return []
   fields.map(field => Text(blanks.trim(field)))
 }
-
-fn is_control(character: Char) -> Bool { character is '\u{0}'..='\u{1f}' | '\u{7f}'..='\u{9f}' }
 
 fn parse_request(line: Int, fields: [Text]) -> Request {
   [name, length, count, rock, from, to] =

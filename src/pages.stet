@@ -54,7 +54,7 @@ pub fn parse(text: Str) -> Document {
 
 fn Parser.read(edit self, line: Int, text: Str) {
   // What follows such a break would pass for part of a description or a title, and be lost.
-  if blanks.trim(text).chars.any(character => is_line_break(character)) {
+  if has_line_break(text) {
     fail problems.at(line, "this line has a line break in it that isn't LF or CR LF")
   }
 
@@ -106,8 +106,14 @@ fn Parser.read_key(edit self, line: Int, value: Str) {
   @bars = none
 }
 
-fn is_line_break(character: Char) -> Bool {
-  character is '\r' | '\u{b}' | '\u{85}' | '\u{2028}' | '\u{2029}'
+// A break with a control character beyond it is inside the line, so this trims less than `blanks`.
+fn has_line_break(text: Str) -> Bool {
+  inside = unicode.trim_where(
+    text,
+    character => character.is_space() or unicode.is_default_ignorable(character),
+  )
+
+  inside.chars.any(character => character is '\r' | '\u{b}' | '\u{85}' | '\u{2028}' | '\u{2029}')
 }
 
 // Returns the value from a line such as "Scale: 100 mm per row".

@@ -19,7 +19,8 @@ pub fn spaces() -> List<Char> { with_property("White_Space") + ['\u{2800}', '\u{
 // The format characters that Unicode doesn't call ignorable are left out if they have a shape.
 pub fn zero_width() -> List<Char> {
   controls = with_property("Cc").filter(character => not character.is_space())
-  formats = with_property("Cf").filter(character => character is '\u{fff9}'..='\u{fffb}' | '\u{13430}'..='\u{1343f}')
+  formats = with_property("Cf")
+    .filter(character => character is '\u{fff9}'..='\u{fffb}' | '\u{13430}'..='\u{1343f}')
   with_property("Default_Ignorable_Code_Point") + controls + formats
 }
 
