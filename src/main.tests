@@ -849,6 +849,48 @@ test "the log has a rock if it's listed, even if it's all fractured" with scenar
   })
 }
 
+test "names that look the same are one rock, which is ordered as it's listed" with scenarios {
+  log = """
+    Key: Shale\u{200e} 2 = SHL
+    Key: Red\tmarl = MARL
+    Key: Oolitic\u{a0}limestone = LST
+    Key: Oolitic limestone = OOL
+    Depth | Rock | Fractures | Missing | Description
+    1.0   | SHL  |           |         |
+    1.1   | MARL |           |         |
+          | LST  |           |         |
+          | OOL  |           |         |
+    """
+  report = """
+    Layers and gaps
+    Top (m)  Bottom (m)  Length (mm)  Material           Description
+      1.000       1.100          100  Shale 2
+      1.100       1.200          100  Red marl
+      1.200       1.400          200  Oolitic limestone
+
+    No fractures
+
+    Order
+    Test   Rock               Length (mm)  Wanted  Found
+    Shear  Shale 2                    100       1      1
+    Disc   Red marl                    50       2      2
+    UCS    Oolitic limestone          200       1      1
+
+    4 specimens
+    Label    Top (m)  Bottom (m)  Length (mm)  Rock
+    Shear-1    1.000       1.100          100  Shale 2
+    Disc-1     1.100       1.150           50  Red marl
+    Disc-2     1.150       1.200           50  Red marl
+    UCS-1      1.200       1.400          200  Oolitic limestone
+
+    """
+  requests = "Shear,100,1,Shale 2,,\nDisc,50,2,Red\u{a0}marl,,\nUCS,200,1,Oolitic limestone,,\n"
+  with_tool(() => {
+    write_file("order.csv", "{order_heading}{requests}")
+    expect run_command("--order order.csv", input: log) == CommandResult { stdout: report }
+  })
+}
+
 test "a bad order exits with 2, before the log is looked at" with scenarios {
   (requests, reason) = each(
     ("UCS,50,1,,,\nDisc,25,2,SST,1.3,1.3\n", "line 3: From has to be less than To"),
@@ -1056,6 +1098,32 @@ test "an order is cut from a log where only some pages begin with a repeat" with
     expect run_command("--skip-repeats --order order.csv --kerf 3", input: log)
       == CommandResult { stdout: report }
   })
+}
+
+test "a no-break space will do between a repeat's words, and after an @ depth" with scenarios {
+  log = """
+    Depth | Rock | Fractures | Missing | Description
+    1.0   | SST  |           |         | * Pale sandstone,
+    1.1   | SST  |           |         |   fine grained,
+
+    Depth | Rock | Fractures | Missing | Description
+    1.1   | SST  |           |         |   fine\u{a0}grained,
+    1.2   | SST  |     /     |         |   hard.
+          | SHL  |           |         | * @1.2\u{a0}Joint, clean.
+    """
+  report = """
+    Layers and gaps
+    Top (m)  Bottom (m)  Length (mm)  Material  Description
+      1.000       1.300          300  SST       Pale sandstone, fine grained, hard.
+                                                Joint, clean.
+      1.300       1.400          100  SHL
+
+    Fractures
+    Top (m)  Bottom (m)  Length (mm)
+      1.200       1.300          100
+
+    """
+  expect_report(log, report, [], "--skip-repeats")
 }
 
 test "a repeat's label may be rounded, even if it's the page's only one" with scenarios {
