@@ -868,9 +868,7 @@ test "a character that can't be seen changes nothing, at the edge of a line, a s
 }
 
 test "no character that can't be seen is a rock, a mark, a row or a description" {
-  // In a row, these are refused as line breaks.
-  breaks = "\n\r\u{b}\u{c}\u{85}\u{2028}\u{2029}"
-  for character in unseen.characters().filter(character => not breaks.contains("{character}")) {
+  for character in unseen.characters().filter(character => not unseen.is_line_break(character)) {
     blank = unicode.pad_end("{character}", 4)
     log = read_lines([
       "Key: {character}Sand{character} = {character}SST{character}",

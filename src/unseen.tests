@@ -25,3 +25,8 @@ pub fn zero_width() -> List<Char> {
 }
 
 pub fn characters() -> List<Char> { spaces() + zero_width() }
+
+// These end a line, or are refused inside one.
+pub fn is_line_break(character: Char) -> Bool {
+  character is '\n'..='\r' | '\u{85}' | '\u{2028}' | '\u{2029}'
+}
