@@ -108,7 +108,8 @@ and lines whose fields are all empty are ignored. Each further line is a request
 - **Test** is a name, which requests may share. Specimens with one name are numbered down the hole.
 - **Length** is in millimeters.
 - **Count** is a whole number from 1, or `all`.
-- **Rock** is a name exactly as it's listed under Material, or empty for any rock.
+- **Rock** is a name as it's listed under Material, or empty for any rock. Its spaces may be of any
+  kind but a tab, and zero-width characters are ignored.
 - **From** and **To** are depths in meters, and From has to be less than To. The whole specimen lies
   between them, and may touch either. An empty one sets no limit.
 
@@ -140,7 +141,9 @@ requests are still served, and the exit code stays 0.
   specimen may take in part of it. To avoid that, give each page a `Scale:` line and a first label
   that's exact.
 - **Rock** is drawn on every row, as a pattern or a code. A different pattern is a different rock,
-  unless `Key:` lines give both the same name.
+  unless `Key:` lines give both the same name. In names and patterns, each space of any kind counts as
+  a plain one, and direction marks and other zero-width characters are ignored. Names that differ only
+  so are one rock, which is listed with plain spaces.
 - **Any mark** under Fractures or Missing applies to the whole row. Depth that's skipped or left
   blank between drawn rows is listed as a gap that's "not logged".
 - **A character that can't be seen** counts as blank at either end of a line, a strip or a name, so
@@ -150,8 +153,8 @@ requests are still served, and the exit code stays 0.
   next page or below the last layer. It belongs to the layer or gap that it starts beside. But if the
   description above has pushed it down, it goes to the first layer that was passed over without one.
   Where that's in doubt, it's marked `(?)` and there's a warning. To settle it, begin it with a depth
-  in its layer, as in `* @12.35 Bright, brittle.` Do that too for a note on a joint or a gap, if it's
-  pushed down.
+  in its layer, as in `* @12.35 Bright, brittle.` Any kind of space may follow the depth. Do that too
+  for a note on a joint or a gap, if it's pushed down.
 - **At the foot or top of a page,** only a description that begins with a star runs on over rows with
   nothing drawn or written. Where one with no star would have, the text after those rows is listed by
   itself, with the layer that it starts beside, and is marked `(?)` unless it begins with an `@`
@@ -179,7 +182,7 @@ or a first row that starts at the same depth but is half as tall.
 
 A repeat may leave out the earlier row's text and marks. But the log is refused, and both lines are
 named, if skipping it would lose something that matters:
-- text that isn't the earlier row's
+- text that isn't the earlier row's, whatever its spaces and zero-width characters
 - a fracture mark, where the earlier page draws sound rock
 - with `--length` or `--order`, missing core or another rock, where the earlier page draws sound rock.
 

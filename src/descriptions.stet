@@ -1,4 +1,5 @@
 // Gathers the lines of the description strip into whole descriptions.
+import unicode
 import ./blanks
 import ./depths { Depth }
 import ./problems
@@ -95,11 +96,13 @@ pub fn gather(cells: [Cell], log_top: Depth) -> List<Description> {
 
 // A depth at the start of the text, as in "* @12.3 Shale", overrides its position on the page.
 fn read_stated_depth(edit description: Description) {
-  (number, rest) = (description.text.strip_prefix("@") else return).cut(' ')
-  stated = depths.parse_meters(number) else fail problems.at(
+  after_sign = description.text.strip_prefix("@") else return
+  (number, rest) =
+    unicode.split_prefix_where(after_sign, character => not blanks.is_space(character))
+  stated = depths.parse_meters(blanks.trim(number)) else fail problems.at(
     description.line,
     "expected a depth in meters after the @, such as @12.35",
   )
-  description.text = blanks.trim(rest else "")
+  description.text = blanks.trim(rest)
   description.position = :stated(stated, description.position.is_pushed_down())
 }

@@ -24,6 +24,15 @@ test "a description can state its depth" {
   expect summary(cells(["", "* @deep Shale"])) fails Problem { line: 2, .. }
 }
 
+test "only a space ends a stated depth, and the text after it is left as it's written" {
+  expect summary(cells(["* @1.25\u{a0}Dark\u{a0}sh\u{200b}ale"]))
+    == [("Dark\u{a0}sh\u{200b}ale", 0, :stated(1250, false))]
+  expect summary(cells([each("* @1\u{200b}.25 Shale", "* @\u{a0}1.25")])) fails Problem {
+    line: 1,
+    ..,
+  }
+}
+
 test "text below the drawn rows is adrift, unless it spilled there" {
   var strip = cells(["* Shale,", "gray", "* Coal", "", "", "End of hole"])
   for edit cell in strip[1..] { cell.depth = none }

@@ -20,7 +20,7 @@ data Texts {
 }
 
 fn report_of(texts: Texts) -> Text {
-  heading = "{unicode.pad_end(texts.depth_heading, 10)}|Rock      |Fractures|Missing|Description"
+  heading = "{unicode.pad_end(texts.depth_heading, 11)}|Rock      |Fractures|Missing|Description"
   log = logs.read(
     """
       Key: Red marl = . .
@@ -28,12 +28,12 @@ fn report_of(texts: Texts) -> Text {
       Key: Red marl = {texts.pattern}
       Scale: {texts.scale}
       {heading}
-      0         |{unicode.pad_end(texts.drawn, 10)}|         |       |* Soft,
-                |{unicode.pad_end(texts.code, 10)}|         |       |fine grained
+      0          |{unicode.pad_end(texts.drawn, 10)}|         |       |* Soft,
+                 |{unicode.pad_end(texts.code, 10)}|         |       |fine grained
       Scale: 1 m per row
       {heading}
-      1         |. .       |         |       |{texts.repeated}
-                |. .       |         |       |* {texts.note}
+      1          |. .       |         |       |{texts.repeated}
+                 |. .       |         |       |* {texts.note}
       """,
     :skip_for_cutting,
   )

@@ -64,7 +64,7 @@ fn parse_request(line: Int, fields: [Text]) -> Request {
     name,
     length: parse_length(line, length),
     count: parse_count(line, count),
-    rock: if rock.is_empty() { none } else { rock },
+    rock: if rock.is_empty() { none } else { blanks.plain(rock) },
     from: parse_limit(line, "From", from),
     to: parse_limit(line, "To", to),
   }

@@ -82,7 +82,7 @@ fn Parser.read(edit self, line: Int, text: Str) {
 
 fn Parser.read_scale(edit self, line: Int, value: Str) {
   if @next_scale is not none { fail problems.at(line, "this page already has a scale") }
-  scale = scales.parse(value) else fail problems.at(
+  scale = scales.parse(blanks.plain(value)) else fail problems.at(
     line,
     "expected a scale of at least 1 mm a row, such as \"100 mm per row\" or \"1 m per 3 rows\"",
   )
@@ -93,8 +93,8 @@ fn Parser.read_scale(edit self, line: Int, value: Str) {
 
 fn Parser.read_key(edit self, line: Int, value: Str) {
   (before, after) = value.cut('=')
-  name = blanks.trim(before)
-  pattern = blanks.trim(after else "")
+  name = blanks.plain(blanks.trim(before))
+  pattern = blanks.plain(blanks.trim(after else ""))
   if name.is_empty() or pattern.is_empty() {
     fail problems.at(line, "expected a rock and its pattern, such as \"Sandstone = ....\"")
   }
@@ -123,7 +123,7 @@ fn setting(text: Str, name: Str) -> Str? {
 }
 
 fn is_heading(text: Str) -> Bool {
-  text.lower_ascii().split('|').list().map(name => Text(blanks.trim(name)))
+  text.lower_ascii().split('|').list().map(name => blanks.plain(blanks.trim(name)))
     is ["depth" | "depth (m)", "rock", "fractures", "missing", "description"]
 }
 
@@ -180,7 +180,7 @@ fn parse_row(line: Int, text: Str, bars: [Int]) -> PrintedRow {
   PrintedRow {
     line,
     label,
-    pattern,
+    pattern: blanks.plain(pattern),
     is_fractured,
     is_missing,
     description: description.replace("\t", " "),

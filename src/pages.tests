@@ -28,9 +28,9 @@ test "bars line up as they do on a screen" {
   expect only_row("      | 砂岩 |     \u{2571}     |         |").pattern == "砂岩"
 }
 
-test "a tab inside a pattern or a rock's name is kept" {
-  expect only_row("      | ..\t.. |           |         |").pattern == "..\t.."
-  expect parse("Key: Red\tmarl = ##").key.get("##") == "Red\tmarl"
+test "a tab inside a pattern or a rock's name is one plain space" {
+  expect only_row("      | ..\t.. |           |         |").pattern == ".. .."
+  expect parse("Key: Red\tmarl = ##").key.get("##") == "Red marl"
 }
 
 test "a stated scale is for the next page alone" {

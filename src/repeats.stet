@@ -142,5 +142,5 @@ fn addition(
 // The words of the row's description, or none if it has no text, not even a star.
 fn wording(printed: PrintedRow) -> Text? {
   if printed.description.is_empty() { return none }
-  blanks.trim(printed.description.trim_prefix("*")).words().list().join(" ")
+  blanks.plain(printed.description.trim_prefix("*")).words().list().join(" ")
 }
