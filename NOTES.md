@@ -1,14 +1,6 @@
 # Notes
 
-## Open questions
-- **What if a repeat shows something that the row it repeats doesn't?** The ticket says to read the
-  log as though that line weren't there, but that could put a specimen through a marked fracture, or
-  lose part of a description. Rules 2 and 6 come first, so such a log is refused, and both lines are
-  named. That's if the repeat:
-  - has a fracture mark, where the earlier page draws sound rock
-  - has text that isn't the earlier row's
-  - with `--length` or `--order`, shows missing core or another rock, where the earlier page draws
-    sound rock. With neither, nothing is cut, so it's listed as the earlier page draws it.
+There are no open questions.
 
 ## Rules that must always hold
 A page's first label is taken as exact, and so is its last where there's no `Scale:` line. A row's

@@ -186,6 +186,12 @@ named, if skipping it would lose something that matters:
 - a fracture mark, where the earlier page draws sound rock
 - with `--length` or `--order`, missing core or another rock, where the earlier page draws sound rock.
 
+So a repeat that only says "(cont.)" is refused. With neither `--length` nor `--order`, one that shows
+missing core or another rock is skipped with no warning.
+
+Only a drawn row can be a repeat. If a row that holds nothing but text is copied, that text is printed
+twice, with no warning.
+
 ## When a link is in doubt
 A note that's pushed down can take a layer's place, so that each description after it slips by one.
 - **A run** is a description and all that are pushed down after it, one after another, over pages
@@ -223,12 +229,33 @@ A wrong link can still go unmarked:
 - if a page is lost and no depth is skipped, as when it's the first or the last that's drawn
 - if it's from a lost page, but its run has none to spare, or starts below the second drawn row of
   the page after the gap, or on a later page
-- if it wasn't pushed down, but was written beside the wrong layer or given the wrong depth.
+- if it's pushed down from a layer above the one that an `@` note before it went to, since that layer
+  has then lost its turn
+- if it starts on an undrawn row at the top of its page, and so counts as beside the page before
+- if it wasn't pushed down, but was written beside the wrong layer or given the wrong depth. That
+  includes `* @45 degrees, joint.`, which goes to the layer at 45 m.
+
+Text that's split off at a page break also costs the layers above it their turn, so the descriptions
+that are pushed down after it can go to a lower layer than their own.
+
+## Limits
+None of these gives a warning.
+- **One hole to a file.** Titles are ignored, so a second hole's pages are read as more of the first,
+  unless they overlap it. A layer, and a specimen, can then run from one hole into the other.
+- **Text between pages is dropped if it has no `|`.** That includes a whole page that's drawn with
+  `│` (U+2502) in its place, and the end of a description that's written below a page's closing rule.
+- **Whatever is drawn under Rock is rock,** and may be cut. That includes a pattern that the key calls
+  "Core loss", and a row with a `/` in its pattern. Mark those under Missing and Fractures.
+- **A ruled line has to cross the depth strip.** One that leaves it blank is read as a row of fractured,
+  missing core.
+- **A rounded label is taken as exact,** as "How a log is drawn" describes.
+- **One order to a run.** A second `--order` replaces the first, so put all the requests in one file.
 
 ## What's proved, and what's tested
 The proofs begin once the log has been split into pages and rows, and the options and any order have
 been read. They end at the lists that are then printed. Reading and printing are only tested, and so
-is that a good log is accepted.
+is that a good log is accepted. That includes the rules for characters that can't be seen, and for
+text that looks the same.
 
 All the rules go by the depths that each page's scale and first label give. They don't allow for a
 label that was itself rounded.
@@ -290,7 +317,8 @@ or lies below skipped depth, and by how many rows. From there on, these are prov
 - A pushed-down description that goes back above skipped depth is marked.
 - Marking a description changes nothing else about any link.
 
-The marks for too few or too many descriptions to go round are only tested.
+The marks for too few or too many descriptions to go round are only tested. So is that a note below
+all other text, with an `@` depth or with room above it, never takes a mark off.
 
 src/promises.stet states the rules on layers, fractures and specimens in terms of the log's rows.
 

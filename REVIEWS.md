@@ -1,5 +1,8 @@
 # Reviews
 
+The bugs below are fixed, and the owner has settled each question. A repeat's rounded label is now
+read only where its page needs it. The rest stay as built, and README.md gives those limits.
+
 ## 2027-01-07, at 25bef0b
 
 ### What was tried
