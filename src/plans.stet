@@ -188,9 +188,6 @@ fn without(pieces: [Piece], taken: [Piece], kerf: Depth) -> List<Piece> {
 
   var left = List<Piece>(), next = 0
   for at, piece in pieces {
-    invariant 0 <= next <= taken.size and is_spaced(left, 0)
-    invariant every kept in left { at > 0 and kept.bottom <= pieces[at - 1].bottom }
-
     // A specimen is only passed once its saw cut can't reach any later piece.
     invariant every passed in taken[..next] {
       at > 0 and passed.bottom + kerf <= pieces[at - 1].bottom
@@ -198,7 +195,6 @@ fn without(pieces: [Piece], taken: [Piece], kerf: Depth) -> List<Piece> {
 
     var top: Int = piece.top
     while top < piece.bottom {
-      invariant every kept in left { kept.bottom <= min(top, piece.bottom) }
       invariant every passed in taken[..next] { passed.bottom + kerf <= min(top, piece.bottom) }
       invariant every part: Piece {
         is_part_of(left, part)

@@ -62,6 +62,8 @@ fn skip_repeat(
 
   repeat = page.rows[index]
   top = above.ruler.top_of(above.index) else panic("the row above has been placed")
+
+  // The label is checked against the same edge that the claim speaks of.
   prove every earlier: Page {
     if is_foot_of(above, earlier) { drawings.is_top_of(top, earlier, above.index) }
   } by {

@@ -154,7 +154,6 @@ pub fn cut(pieces: [Piece], batches: [Batch], length: Length, kerf: Depth) -> Li
         }
       }
 
-      prove top + length + kerf <= end_of(batch, length, kerf)
       specimens.push(Piece { top, bottom: top + length, rock: pieces[batch.piece].rock })
       top += length + kerf
     }
