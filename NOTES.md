@@ -73,7 +73,7 @@ A repeat's label counts among them only if its page needs it.
   U+1D159, U+FFF9 to U+FFFB and U+13430 to U+1343F.
 - Inside a name, a pattern, a repeat's text, a `Scale:` line's value or a heading, U+2800 and U+1D159
   are spaces too. Any other character that can't be seen and isn't a space is ignored there, even a
-  control character. So it is at either end of the number in an `@` depth.
+  control character. One of those is also ignored at either end of the number in an `@` depth.
 - Each tab inside a description counts as one space.
 - A log has to be UTF-8, with lines that end in LF or CR LF. Any other line break inside a line is
   refused, except a form feed. It's inside the line even if only a control character or U+2800 lies

@@ -20,6 +20,11 @@ test "a byte order mark, CR LF, quotes and spaces are read as a spreadsheet mean
     == [Request { line: 2, name: "2\" disc", length: 50, count: 3, rock: "Sand, fine" }]
 }
 
+test "U+2800 is blank at either end of a value, as it is in a log's names" {
+  expect parse("{first_line}A,50\u{2800},1,\u{2800}Shale\u{2800},,")
+    == [Request { line: 2, name: "A", length: 50, count: 1, rock: "Shale" }]
+}
+
 test "lines with only empty fields are skipped, but counted" {
   empty = each("", "  ", ",,,,,", ",", " ,\"\",\" \",,,,,", "\r")
   expect parse("{empty}\n{first_line}{empty}\nA,1,all,,,\n{empty}\n")
