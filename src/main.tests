@@ -52,6 +52,68 @@ test "specimens follow the listing" with scenarios {
   })
 }
 
+test "a file with CR LF, a form feed and a change of scale is read" with scenarios {
+  log = """
+    Borehole BH-2
+    Key: Limestone = _|__
+    Key: Limestone = __|_
+    Depth (m) | Rock | Fractures | Missing | Description
+    ----------+------+-----------+---------+------------
+    3.0       | _|__ |           |         | * Gray, shelly,
+    3.1       | __|_ |           |         |   with calcite
+    \u{c}Scale: 50 mm per row
+    Depth (m) | Rock | Fractures | Missing | Description
+    3.2       | _|__ |           |         |   veins.
+              |      |           |         |
+              | __|_ |           |         |
+
+    """
+  report = """
+    Layers and gaps
+    Top (m)  Bottom (m)  Length (mm)  Material      Description
+      3.000       3.250          250  Limestone     Gray, shelly, with calcite veins.
+      3.250       3.300           50  (not logged)
+      3.300       3.350           50  Limestone
+
+    No fractures
+
+    No unbroken rock is long enough for a specimen of 251 mm
+
+    """
+  with_tool(() => {
+    write_file("bh2.txt", log.replace("\n", "\r\n"))
+    expect run_command("bh2.txt --length 251") == CommandResult { stdout: report }
+  })
+}
+
+test "a fracture at a scale of thirds rules out each millimeter that it touches" with scenarios {
+  log = """
+    Scale: 1 m per 3 rows
+    Depth | Rock | Fractures | Missing | Description
+    0.000 | SST  |           |         |
+          | SST  | /         |         |
+          | SST  |           |         |
+    1.000 | SHL  |           | X       |
+    """
+  report = """
+    Layers and gaps
+    Top (m)  Bottom (m)  Length (mm)  Material        Description
+      0.000       1.000         1000  SST
+      1.000       1.333          333  (missing core)
+
+    Fractures
+    Top (m)  Bottom (m)  Length (mm)
+      0.333       0.667          334
+
+    2 specimens of 333 mm
+    No.  Top (m)  Bottom (m)  Rock
+      1    0.000       0.333  SST
+      2    0.667       1.000  SST
+
+    """
+  expect_report(log, report, [], "--length 333")
+}
+
 test "a bad log prints only the line at fault, and exits with 1" with scenarios {
   with_tool(() => {
     expect run_command("", input: short_log.replace("1.4 ", "    ")) == CommandResult {
@@ -606,6 +668,41 @@ test "but not if none is spare, or its run starts below the page's second drawn 
   expect_report(log, report, [22, 23])
 }
 
+test "a note that's pushed below a page's drawing, above skipped depth, is in doubt"
+    with scenarios {
+  log = """
+    Depth | Rock | Fractures | Missing | Description
+    1.0   | SST  |           |         | * Pale sandstone.
+    1.1   | SST  |           |         |
+          |      |           |         | * Not cored.
+
+    Depth | Rock | Fractures | Missing | Description
+    1.5   | SHL  |           |         |
+    1.6   | SHL  |           |         | * Dark shale.
+    """
+  report = """
+    Layers and gaps
+    Top (m)  Bottom (m)  Length (mm)  Material      Description
+      1.000       1.200          200  SST           Pale sandstone.
+                                                    (?) Not cored.
+      1.200       1.500          300  (not logged)
+      1.500       1.700          200  SHL           Dark shale.
+
+    No fractures
+
+    """
+  expect_report(log, report, [4])
+}
+
+test "an @ depth at the very end of the log is outside it" with scenarios {
+  log = """
+    Depth | Rock | Fractures | Missing | Description
+    1.0   | SST  |           |         | * Pale sandstone.
+    1.1   | SHL  |           |         | * @1.2 Dark shale.
+    """
+  expect_refusal(log, "", "line 3: 1.200 m isn't within the logged depth")
+}
+
 test "a tab in a description counts as a space" with scenarios {
   log = """
     Depth | Rock | Fractures | Missing | Description
@@ -806,6 +903,22 @@ test "requests that share a name are numbered together, down the hole" with scen
     """
   order = "\u{feff}Test,Length,Count,Rock,From,To\r\nUCS, 120 ,1,Shale,,\r\n,,,,,\r\n\r\nUCS,100,2,\"Sandstone, fine\",,\r\nPoint load,60,all,,5.4,\r\n"
   expect_order(log, order, 0, tables)
+}
+
+test "Test names that differ only by a no-break space are numbered separately" with scenarios {
+  tables = """
+    Order
+    Test        Rock   Length (mm)  Wanted  Found
+    Point load  (any)          100       1      1
+    Point\u{a0}load  (any)          100       1      1
+
+    2 specimens
+    Label         Top (m)  Bottom (m)  Length (mm)  Rock
+    Point\u{a0}load-1    1.000       1.100          100  SST
+    Point load-1    1.400       1.500          100  SHL
+    """
+  order = "{order_heading}Point load,100,1,,,\nPoint\u{a0}load,100,1,,,\n"
+  expect_order(short_log, order, 0, tables)
 }
 
 test "an order may find nothing" with scenarios {
@@ -1361,4 +1474,56 @@ test "a repeat may differ in any way that's safe to lose" with scenarios {
     expect result == run_command(arguments, input: log_with_repeat(original, original))
     expect result is CommandResult { exit_code: 0, stderr: "", .. }
   })
+}
+
+// Line 8 is the first of `rows`, and repeats line 4.
+fn log_ending_with(rows: [Str]) -> Text {
+  """
+    Scale: 100 mm per row
+    Depth | Rock | Fractures | Missing | Description
+    1.0   | SST  |           |         |
+          | SST  |           |         |
+
+    Scale: 100 mm per row
+    Depth | Rock | Fractures | Missing | Description
+    {rows.join("\n")}
+    """
+}
+
+test "a page that's all of another rock is listed from below its repeat, but not cut"
+    with scenarios {
+  log = log_ending_with([
+    "1.1   | SHL  |           |         |",
+    "      | SHL  |           |         |",
+  ])
+  report = """
+    Layers and gaps
+    Top (m)  Bottom (m)  Length (mm)  Material  Description
+      1.000       1.200          200  SST
+      1.200       1.300          100  SHL
+
+    No fractures
+
+    """
+  expect_report(log, report, [], "--skip-repeats")
+  expect_refusal(
+    log,
+    "--skip-repeats --length 200",
+    "line 8: this row repeats line 4, but shows another rock",
+  )
+}
+
+test "a repeat with a new fracture, or a label that's 1 mm out, is refused in a mere listing"
+    with scenarios {
+  (repeat, next_label, fault) = each(
+    ("1.1   | SST  | /         |         |", "   ", "shows a fracture that isn't marked there"),
+    (
+      "1.101 | SST  |           |         |",
+      "1.2",
+      "is labeled 1.101 m, which isn't that row's depth",
+    ),
+  )
+
+  log = log_ending_with([repeat, "{next_label}   | SST  |           |         |"])
+  expect_refusal(log, "--skip-repeats", "line 8: this row repeats line 4, but {fault}")
 }
