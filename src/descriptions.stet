@@ -15,15 +15,11 @@ pub data Cell {
   last_skip: Depth = 0,                 // Where the pages last began to skip depth, down to here.
 }
 
-pub type Position =
-  // It gives the depth that it's about.
-  | stated(depth: Depth, is_pushed_down: Bool)
-  | free      // There was room above it, so it starts where its writer wanted it.
-  | crowded   // The description above may have pushed it down.
-  | fragment  // It's crowded too, but may be the end of a description from an earlier page.
-  | adrift    // Nothing shows what it belongs to.
-
-pub fn Position.is_pushed_down(self) -> Bool { self is :crowded | :fragment | :stated(_, true) }
+// What shows which layer or gap a description is about.
+pub type PlacedBy =
+  | stated(Depth)  // It gives an @ depth.
+  | position       // It starts where its writer wanted it, or as soon below that as there was room.
+  | nothing        // It may be the end of another description, or it starts beside no drawn row.
 
 // `depth` is that of the drawn row that it starts beside, or else of the last one above it.
 // `is_just_below_skip` and `last_skip` are those of its first cell.
@@ -31,10 +27,22 @@ pub data Description {
   line: Int,
   depth: Depth,
   text: Text,
-  position: Position,
+  placed_by: PlacedBy,
+  is_pushed_down: Bool,  // There's at most one empty row between it and the description above.
   is_just_below_skip: Bool = false,
   last_skip: Depth = 0,
 }
+
+pub fn Description.has_stated_depth(self) -> Bool { @placed_by is :stated(_) }
+
+// Whether it follows straight on from the description above, and may be just the end of it.
+pub fn Description.may_be_a_fragment(self) -> Bool { @is_pushed_down and @placed_by is :nothing }
+
+// A run is a description and all that are pushed down after it, until one has an @ depth.
+pub fn Description.begins_run(self) -> Bool { @has_stated_depth() or not @is_pushed_down }
+
+// Whether it may be about a layer above the one that it starts beside.
+pub fn Description.may_move_up(self) -> Bool { @is_pushed_down and @placed_by is :position }
 
 // A description begins at a star or after an empty row, and takes in the lines that follow, even on
 // the next page. Only one with a star runs on over padding, since any other may have been ended by
@@ -55,30 +63,25 @@ pub fn gather(cells: [Cell], log_top: Depth) -> List<Description> {
     }
 
     is_starred = cell.text.starts_with("*")
-    is_cut_off =
+    is_parted_by_padding =
       follows_padding and empty_rows == 0 and not descriptions.is_empty() and not last_has_star
-    may_be_a_fragment = (cell.follows_skipped_depth or is_cut_off) and not is_starred
-    carries_on = empty_rows == 0 and not is_starred and not may_be_a_fragment
+    is_split_off = (cell.follows_skipped_depth or is_parted_by_padding) and not is_starred
+    carries_on = empty_rows == 0 and not is_starred and not is_split_off
     if carries_on and edit descriptions.last() is some(last) {
       if not last.text.is_empty() { last.text.add(" ") }
       last.text.add(cell.text)
     } else {
       // Some writers leave an empty row between descriptions, so one doesn't show that there's
       // room.
-      position: Position = if empty_rows <= 1 and not descriptions.is_empty() {
-        if may_be_a_fragment { :fragment } else { :crowded }
-      } else if may_be_a_fragment or cell.depth is none {
-        :adrift
-      } else {
-        :free
-      }
-
+      is_pushed_down = empty_rows <= 1 and not descriptions.is_empty()
+      is_adrift = cell.depth is none and not is_pushed_down
       text = blanks.trim(cell.text.trim_prefix("*"))
       descriptions.push(Description {
         line: cell.line,
         depth,
         text,
-        position,
+        placed_by: if is_split_off or is_adrift { :nothing } else { :position },
+        is_pushed_down,
         is_just_below_skip: cell.is_just_below_skip,
         last_skip: cell.last_skip,
       })
@@ -104,5 +107,5 @@ fn read_stated_depth(edit description: Description) {
     "expected a depth in meters after the @, such as @12.35",
   )
   description.text = blanks.trim(rest)
-  description.position = :stated(stated, description.position.is_pushed_down())
+  description.placed_by = :stated(stated)
 }

@@ -8,7 +8,7 @@ pub data Link {
   description: Description,
   interval: Size,    // The index of the interval that it describes.
   beside: Size,      // The index of the one that it starts beside.
-  had_choice: Bool,  // It was crowded past at least one whole interval.
+  had_choice: Bool,  // It was pushed down past at least one whole interval.
   is_doubtful: Bool = false,
 }
 
@@ -20,14 +20,22 @@ spec fn resumes(intervals: [Interval], index: Int) -> Bool {
   }
 }
 
+spec fn begins_run(description: Description) -> Bool {
+  description.placed_by is :stated(_) or not description.is_pushed_down
+}
+
+spec fn may_move_up(description: Description) -> Bool {
+  description.placed_by is :position and description.is_pushed_down
+}
+
 // Whether the description at `first` begins a run, which goes on at least as far as `last`.
 spec fn is_run(links: [Link], first: Int, last: Int) -> Bool {
   0 <= first < last < links.size
-    and (first == 0 or links[first].description.position is not :crowded | :fragment)
-    and every i in first + 1..last + 1 { links[i].description.position is :crowded | :fragment }
+    and (first == 0 or begins_run(links[first].description))
+    and every i in first + 1..last + 1 { not begins_run(links[i].description) }
 }
 
-// Whether a crowded description has found no layer of its own.
+// Whether a pushed-down description has found no layer of its own.
 spec fn is_spare(links: [Link], intervals: [Interval], index: Int) -> Bool {
   0 < index < links.size
     and (links[index].interval == links[index - 1].interval
@@ -43,7 +51,7 @@ spec fn stays_with(links: [Link], first: Int, index: Int) -> Bool {
 }
 
 spec fn may_be_from_a_lost_page(description: Description) -> Bool {
-  description.is_just_below_skip and description.position is not :stated(_, _)
+  description.is_just_below_skip and description.placed_by is not :stated(_)
 }
 
 // Whether a description is at or above a spare one in its run, and neither is its first nor stays
@@ -78,11 +86,12 @@ spec fn holds(intervals: [Interval], index: Int, depth: Int) -> Bool {
 // Whether the link goes to the interval at its description's depth. One that's pushed down may go
 // to a new layer above that instead, but never to anything below.
 spec fn is_placed(found: Link, intervals: [Interval]) -> Bool {
-  holds(intervals, found.beside, found.description.depth) and match found.description.position {
-    :stated(depth, _) => holds(intervals, found.interval, depth)
-    :free | :fragment | :adrift => found.interval == found.beside
-    :crowded => found.interval == found.beside
-      or (found.interval < found.beside
+  holds(intervals, found.beside, found.description.depth) and match found.description.placed_by {
+    :stated(depth) => holds(intervals, found.interval, depth)
+    :nothing => found.interval == found.beside
+    :position => found.interval == found.beside
+      or (found.description.is_pushed_down
+        and found.interval < found.beside
         and intervals[found.interval].material is :rock(_)
         and not resumes(intervals, found.interval))
   }
@@ -91,14 +100,14 @@ spec fn is_placed(found: Link, intervals: [Interval]) -> Bool {
 // Whether a description that's moved up to a layer is the first that the layer has had.
 spec fn takes_no_used_layer(links: [Link], index: Int) -> Bool {
   if 0 <= index < links.size
-      and links[index].description.position is :crowded
+      and may_move_up(links[index].description)
       and links[index].interval != links[index].beside {
     every earlier in 0..index { links[earlier].interval != links[index].interval }
   }
 }
 
-// A crowded description goes to the first layer that was passed over without one. Any other goes to
-// the interval at its depth. The links are in the order of the descriptions.
+// A pushed-down description goes to the first layer that was passed over without one. Any other
+// goes to the interval at its depth. The links are in the order of the descriptions.
 pub fn link(descriptions: [Description], intervals: [Interval]) -> List<Link> {
   // No description is dropped, repeated or altered.
   claim if succeeds {
@@ -116,14 +125,14 @@ pub fn link(descriptions: [Description], intervals: [Interval]) -> List<Link> {
   // a lost page, and its run has a description to spare.
   claim if succeeds {
     every i, found in result {
-      match found.description.position {
-        :fragment | :adrift => found.is_doubtful
-        :stated(_, _) => not found.is_doubtful
-        :free => found.is_doubtful
-          == (found.description.is_just_below_skip and any spare in i..result.size {
-            is_run(result, i, spare) and is_spare(result, intervals, spare)
-          })
-        :crowded => true
+      match found.description.placed_by {
+        :nothing => found.is_doubtful
+        :stated(_) => not found.is_doubtful
+        :position => found.description.is_pushed_down
+          or found.is_doubtful
+            == (found.description.is_just_below_skip and any spare in i..result.size {
+              is_run(result, i, spare) and is_spare(result, intervals, spare)
+            })
       }
     }
   }
@@ -138,7 +147,7 @@ pub fn link(descriptions: [Description], intervals: [Interval]) -> List<Link> {
   // So is one that's pushed down, and goes back above depth that the pages have skipped.
   claim if succeeds {
     every found in result {
-      if found.description.position is :crowded
+      if may_move_up(found.description)
           and intervals[found.interval].top < found.description.last_skip {
         found.is_doubtful
       }
@@ -167,16 +176,16 @@ pub fn link(descriptions: [Description], intervals: [Interval]) -> List<Link> {
     }
 
     invariant every found in links {
-      if found.had_choice { found.description.position is :crowded }
+      if found.had_choice { may_move_up(found.description) }
     }
 
     beside = interval_at(intervals, description.depth) else panic("a drawn row is within the log")
-    had_choice = description.position is :crowded and first_unpassed < beside
-    interval = match description.position {
-      :stated(depth, _) => interval_at(intervals, depth)
+    had_choice = description.may_move_up() and first_unpassed < beside
+    interval = match description.placed_by {
+      :stated(depth) => interval_at(intervals, depth)
         else fail problems.at(description.line, "{meters(depth)} m isn't within the logged depth")
-      :crowded if had_choice => first_set(is_waiting, first_unpassed, beside)
-      :crowded | :free | :fragment | :adrift => beside
+      :position if had_choice => first_set(is_waiting, first_unpassed, beside)
+      :position | :nothing => beside
     }
 
     links.push(Link { description, interval, beside, had_choice })
@@ -240,12 +249,12 @@ spec fn same_but_for_marks(after: [Link], before: [Link]) -> Bool {
 }
 
 // Linking by order assumes one description for each layer. That's in doubt where the descriptions
-// run out early, or where one is left over, and the doubt passes up the crowded run.
+// run out early, or where one is left over, and the doubt passes up the run.
 fn mark_doubts(edit links: List<Link>, intervals: [Interval]) {
   claim same_but_for_marks(links, old links)
   claim every found in links {
     if not found.had_choice {
-      found.is_doubtful == (found.description.position is :fragment | :adrift)
+      found.is_doubtful == (found.description.placed_by is :nothing)
     }
   }
 
@@ -255,7 +264,7 @@ fn mark_doubts(edit links: List<Link>, intervals: [Interval]) {
   // layer may still have none.
   var first_links = Map<Size, Size>()
   for index, found in reverse links {
-    if found.description.position is not :fragment { first_links[found.interval] = index }
+    if not found.description.may_be_a_fragment() { first_links[found.interval] = index }
   }
 
   // Below a description, only its own spill counts, since anything else may be just a note.
@@ -269,15 +278,14 @@ fn mark_doubts(edit links: List<Link>, intervals: [Interval]) {
       runs_out = not is_described_above and not spilled_to.has(next_layer)
     }
 
-    if current.description.position is :crowded { spilled_to.add(current.interval) }
-    if not current.description.position.is_pushed_down() { spilled_to = Set() }
+    if current.description.may_move_up() { spilled_to.add(current.interval) }
+    if not current.description.is_pushed_down { spilled_to = Set() }
 
     is_shifted = links.get(index + 1) is some(next)
-      and next.description.position is :crowded
+      and next.description.may_move_up()
       and (next.is_doubtful or next.interval == current.interval)
-    links[index].is_doubtful = current.description.position is :fragment | :adrift
-      or runs_out
-      or (current.had_choice and is_shifted)
+    links[index].is_doubtful =
+      current.description.placed_by is :nothing or runs_out or (current.had_choice and is_shifted)
   }
 }
 
@@ -298,11 +306,8 @@ fn mark_spares(edit links: List<Link>, intervals: [Interval]) {
   var run_start = 0, settled = 0, has_gone_elsewhere = false
   for index in 1..links.size {
     invariant same_but_for_marks(links, old links) and 0 <= run_start <= settled < index
-    invariant run_start == 0
-      or (old links)[run_start].description.position is not :crowded | :fragment
-    invariant every i in run_start + 1..index {
-      (old links)[i].description.position is :crowded | :fragment
-    }
+    invariant run_start == 0 or begins_run((old links)[run_start].description)
+    invariant every i in run_start + 1..index { not begins_run((old links)[i].description) }
 
     invariant has_gone_elsewhere == any i in run_start + 1..settled + 1 {
       (old links)[i].interval != (old links)[run_start].interval
@@ -319,14 +324,14 @@ fn mark_spares(edit links: List<Link>, intervals: [Interval]) {
 
     interval = links[index].interval
     is_resumed = intervals[interval].material is :rock(_) and not is_new[interval]
-    if links[index].description.position is not :crowded | :fragment {
+    if links[index].description.begins_run() {
       run_start = index
       settled = index
       has_gone_elsewhere = false
     } else if is_resumed or interval == links[index - 1].interval {
       began_with = links[run_start].interval
       opening = links[run_start].description
-      has_lost_start = opening.is_just_below_skip and opening.position is not :stated(_, _)
+      has_lost_start = opening.is_just_below_skip and not opening.has_stated_depth()
       if has_lost_start { links[run_start].is_doubtful = true }
       for above in settled + 1..index + 1 {
         if links[above].interval != began_with { has_gone_elsewhere = true }
@@ -355,6 +360,5 @@ fn mark_skips(edit links: List<Link>, intervals: [Interval]) {
 }
 
 fn crosses_a_skip(found: Link, intervals: [Interval]) -> Bool {
-  found.description.position is :crowded
-    and intervals[found.interval].top < found.description.last_skip
+  found.description.may_move_up() and intervals[found.interval].top < found.description.last_skip
 }

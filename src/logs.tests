@@ -730,7 +730,7 @@ fn expect_passages(sheets: [List<Stroke>]) {
   expect log.links.map(link => link.description.text) == passages.map(passage => passage.text)
   for index, passage in passages {
     link = log.links[index]
-    expect (link.description.position is :fragment) == passage.is_split_off
+    expect link.description.may_be_a_fragment() == passage.is_split_off
     if passage.is_split_off {
       beside = strokes[..passage.row + 1].find_last_where(stroke => stroke.has_rock)
         else panic("the first row has a rock")
