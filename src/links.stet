@@ -1,4 +1,6 @@
 // Decides which layer or gap each description belongs to.
+part doubts
+
 import ./depths { Depth, meters }
 import ./descriptions { Description }
 import ./intervals { Interval }
@@ -20,63 +22,8 @@ spec fn resumes(intervals: [Interval], index: Int) -> Bool {
   }
 }
 
-spec fn begins_run(description: Description) -> Bool {
-  description.placed_by is :stated(_) or not description.is_pushed_down
-}
-
 spec fn may_move_up(description: Description) -> Bool {
   description.placed_by is :position and description.is_pushed_down
-}
-
-// Whether the description at `first` begins a run, which goes on at least as far as `last`.
-spec fn is_run(links: [Link], first: Int, last: Int) -> Bool {
-  0 <= first < last < links.size
-    and (first == 0 or begins_run(links[first].description))
-    and every i in first + 1..last + 1 { not begins_run(links[i].description) }
-}
-
-// Whether a pushed-down description has found no layer of its own.
-spec fn is_spare(links: [Link], intervals: [Interval], index: Int) -> Bool {
-  0 < index < links.size
-    and (links[index].interval == links[index - 1].interval
-      or resumes(intervals, links[index].interval))
-}
-
-// Whether a description starts beside the interval that its run's first went to, and it and all
-// before it in the run went there too.
-spec fn stays_with(links: [Link], first: Int, index: Int) -> Bool {
-  0 <= first < index < links.size
-    and links[index].beside == links[first].interval
-    and every i in first..index + 1 { links[i].interval == links[first].interval }
-}
-
-spec fn may_be_from_a_lost_page(description: Description) -> Bool {
-  description.is_just_below_skip and description.placed_by is not :stated(_)
-}
-
-// Whether a description is at or above a spare one in its run, and neither is its first nor stays
-// with it. There's no such exception in a run that may have begun on a lost page.
-spec fn may_be_displaced(links: [Link], intervals: [Interval], index: Int) -> Bool {
-  0 <= index < links.size and any first in 0..index + 1 {
-    (may_be_from_a_lost_page(links[first].description)
-        or (first < index and not stays_with(links, first, index)))
-      and any spare in index..links.size {
-        is_run(links, first, spare) and is_spare(links, intervals, spare)
-      }
-  }
-}
-
-// Whether a description has a spare one at or below it in its run, and has either moved from where
-// it starts or left the interval of the one before. It doesn't matter what the run opens with.
-spec fn may_have_slipped(links: [Link], intervals: [Interval], index: Int) -> Bool {
-  0 < index < links.size
-    and (links[index].interval != links[index].beside
-      or links[index].interval != links[index - 1].interval)
-    and any first in 0..index {
-      any spare in index..links.size {
-        is_run(links, first, spare) and is_spare(links, intervals, spare)
-      }
-    }
 }
 
 spec fn holds(intervals: [Interval], index: Int, depth: Int) -> Bool {
@@ -196,8 +143,6 @@ pub fn link(descriptions: [Description], intervals: [Interval]) -> List<Link> {
   }
 
   mark_doubts(edit links, intervals)
-  mark_spares(edit links, intervals)
-  mark_skips(edit links, intervals)
   links
 }
 
@@ -240,125 +185,4 @@ fn new_layers(intervals: [Interval]) -> List<Bool> {
 // Returns the index of the first flag that's set from `first` on, or `last` if that comes sooner.
 fn first_set(flags: [Bool], first: Size, last: Size) -> Size {
   first + (flags[first..last].find(true) else last - first)
-}
-
-spec fn same_but_for_marks(after: [Link], before: [Link]) -> Bool {
-  after.size == before.size and every i in 0..after.size {
-    after[i] == Link { ..before[i], is_doubtful: after[i].is_doubtful }
-  }
-}
-
-// Linking by order assumes one description for each layer. That's in doubt where the descriptions
-// run out early, or where one is left over, and the doubt passes up the run.
-fn mark_doubts(edit links: List<Link>, intervals: [Interval]) {
-  claim same_but_for_marks(links, old links)
-  claim every found in links {
-    if not found.had_choice {
-      found.is_doubtful == (found.description.placed_by is :nothing)
-    }
-  }
-
-  is_new = new_layers(intervals)
-
-  // The first link to each interval. A fragment may be just the end of another description, so its
-  // layer may still have none.
-  var first_links = Map<Size, Size>()
-  for index, found in reverse links {
-    if not found.description.may_be_a_fragment() { first_links[found.interval] = index }
-  }
-
-  // Below a description, only its own spill counts, since anything else may be just a note.
-  var spilled_to = Set<Size>()
-  for index in reverse 0..links.size {
-    current = copy links[index]
-    var runs_out = false
-    if current.had_choice and current.interval < current.beside {
-      next_layer = first_set(is_new, current.interval + 1, current.beside)
-      is_described_above = first_links.get(next_layer) is some(first) and first < index
-      runs_out = not is_described_above and not spilled_to.has(next_layer)
-    }
-
-    if current.description.may_move_up() { spilled_to.add(current.interval) }
-    if not current.description.is_pushed_down { spilled_to = Set() }
-
-    is_shifted = links.get(index + 1) is some(next)
-      and next.description.may_move_up()
-      and (next.is_doubtful or next.interval == current.interval)
-    links[index].is_doubtful =
-      current.description.placed_by is :nothing or runs_out or (current.had_choice and is_shifted)
-  }
-}
-
-// A note that's pushed down takes a layer's turn, and each description after it slips by one, until
-// one is left to spare. Any above that in its run could be the note. But one that starts beside the
-// interval that the run began with hasn't been pushed out of it, until the run goes elsewhere. That
-// doesn't hold if the run may have begun on a lost page, and then even its first is in doubt.
-fn mark_spares(edit links: List<Link>, intervals: [Interval]) {
-  claim same_but_for_marks(links, old links)
-  claim every i in 0..links.size {
-    links[i].is_doubtful
-      == ((old links)[i].is_doubtful or may_be_displaced(old links, intervals, i))
-  }
-
-  is_new = new_layers(intervals)
-
-  // The marks are final as far as `settled`, so a long run isn't gone over for each spare.
-  var run_start = 0, settled = 0, has_gone_elsewhere = false
-  for index in 1..links.size {
-    invariant same_but_for_marks(links, old links) and 0 <= run_start <= settled < index
-    invariant run_start == 0 or begins_run((old links)[run_start].description)
-    invariant every i in run_start + 1..index { not begins_run((old links)[i].description) }
-
-    invariant has_gone_elsewhere == any i in run_start + 1..settled + 1 {
-      (old links)[i].interval != (old links)[run_start].interval
-    }
-
-    invariant every i in settled + 1..index { not is_spare(old links, intervals, i) }
-    invariant every i in 0..links.size {
-      links[i].is_doubtful
-        == ((old links)[i].is_doubtful
-          or (i <= settled
-            and (i < run_start or run_start < settled)
-            and may_be_displaced(old links, intervals, i)))
-    }
-
-    interval = links[index].interval
-    is_resumed = intervals[interval].material is :rock(_) and not is_new[interval]
-    if links[index].description.begins_run() {
-      run_start = index
-      settled = index
-      has_gone_elsewhere = false
-    } else if is_resumed or interval == links[index - 1].interval {
-      began_with = links[run_start].interval
-      opening = links[run_start].description
-      has_lost_start = opening.is_just_below_skip and not opening.has_stated_depth()
-      if has_lost_start { links[run_start].is_doubtful = true }
-      for above in settled + 1..index + 1 {
-        if links[above].interval != began_with { has_gone_elsewhere = true }
-        if has_lost_start or has_gone_elsewhere or links[above].beside != began_with {
-          links[above].is_doubtful = true
-        }
-      }
-
-      settled = index
-    }
-  }
-}
-
-// Where pages skip some depth, a description that seems pushed down from above it may be a note on
-// that gap, or be about a layer on a page that was lost.
-fn mark_skips(edit links: List<Link>, intervals: [Interval]) {
-  claim same_but_for_marks(links, old links)
-  claim every i in 0..links.size {
-    links[i].is_doubtful
-      == ((old links)[i].is_doubtful or crosses_a_skip((old links)[i], intervals))
-  }
-
-  for index in 0..links.size {
-    if crosses_a_skip(links[index], intervals) { links[index].is_doubtful = true }
-  }
-}
-
-fn crosses_a_skip(found: Link, intervals: [Interval]) -> Bool {
-  found.description.may_move_up() and intervals[found.interval].top < found.description.last_skip
 }
