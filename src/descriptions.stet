@@ -1,19 +1,9 @@
 // Gathers the lines of the description strip into whole descriptions.
 import unicode
 import ./blanks
+import ./cells { Cell }
 import ./depths { Depth }
 import ./problems
-
-// One row of the description strip.
-pub data Cell {
-  line: Int,
-  text: Text,
-  depth: Depth?,                        // It's none above or below all that a page draws.
-  is_padding: Bool = false,             // It's among the empty rows at a page's top or foot.
-  follows_skipped_depth: Bool = false,  // The page before this row may have been lost.
-  is_just_below_skip: Bool = false,     // A description could be pushed to here from such a page.
-  last_skip: Depth = 0,                 // Where the pages last began to skip depth, down to here.
-}
 
 // What shows which layer or gap a description is about.
 pub type PlacedBy =
@@ -22,15 +12,15 @@ pub type PlacedBy =
   | nothing        // It may be the end of another description, or it starts beside no drawn row.
 
 // `depth` is that of the drawn row that it starts beside, or else of the last one above it.
-// `is_just_below_skip` and `last_skip` are those of its first cell.
+// The last two fields are those of its first cell.
 pub data Description {
   line: Int,
   depth: Depth,
   text: Text,
   placed_by: PlacedBy,
   is_pushed_down: Bool,  // There's at most one empty row between it and the description above.
-  is_just_below_skip: Bool = false,
-  last_skip: Depth = 0,
+  is_in_reach_of_lost_page: Bool = false,
+  top_of_skipped_depth: Depth = 0,
 }
 
 pub fn Description.has_stated_depth(self) -> Bool { @placed_by is :stated(_) }
@@ -65,7 +55,7 @@ pub fn gather(cells: [Cell], log_top: Depth) -> List<Description> {
     is_starred = cell.text.starts_with("*")
     is_parted_by_padding =
       follows_padding and empty_rows == 0 and not descriptions.is_empty() and not last_has_star
-    is_split_off = (cell.follows_skipped_depth or is_parted_by_padding) and not is_starred
+    is_split_off = (cell.may_end_lost_text or is_parted_by_padding) and not is_starred
     carries_on = empty_rows == 0 and not is_starred and not is_split_off
     if carries_on and edit descriptions.last() is some(last) {
       if not last.text.is_empty() { last.text.add(" ") }
@@ -82,8 +72,8 @@ pub fn gather(cells: [Cell], log_top: Depth) -> List<Description> {
         text,
         placed_by: if is_split_off or is_adrift { :nothing } else { :position },
         is_pushed_down,
-        is_just_below_skip: cell.is_just_below_skip,
-        last_skip: cell.last_skip,
+        is_in_reach_of_lost_page: cell.is_in_reach_of_lost_page,
+        top_of_skipped_depth: cell.top_of_skipped_depth,
       })
 
       last_has_star = is_starred

@@ -46,7 +46,7 @@ test "nothing places text below the drawn rows, unless it spilled there" {
 
 test "the end of a description from a lost page isn't joined to another" {
   var strip = cells(["* Shale,", "and coarse"])
-  strip[1].follows_skipped_depth = true
+  strip[1].may_end_lost_text = true
   expect summary(strip) == [("Shale,", 0, :position, false), ("and coarse", 100, :nothing, true)]
   expect summary(strip[1..]) == [("and coarse", 100, :nothing, false)]
 }

@@ -31,7 +31,7 @@ spec fn stays_with(links: [Link], first: Int, index: Int) -> Bool {
 }
 
 spec fn may_be_from_a_lost_page(description: Description) -> Bool {
-  description.is_just_below_skip and description.placed_by is not :stated(_)
+  description.is_in_reach_of_lost_page and description.placed_by is not :stated(_)
 }
 
 // Whether a description is at or above a spare one in its run, and neither is its first nor stays
@@ -66,7 +66,7 @@ spec fn must_be_marked(links: [Link], intervals: [Interval], index: Int) -> Bool
       or may_be_displaced(links, intervals, index)
       or (may_move_up(links[index].description)
         and intervals.get(links[index].interval) is some(interval)
-        and interval.top < links[index].description.last_skip))
+        and interval.top < links[index].description.top_of_skipped_depth))
 }
 
 spec fn same_but_for_marks(after: [Link], before: [Link]) -> Bool {
@@ -200,7 +200,7 @@ fn displaced_by_spares(links: [Link], intervals: [Interval]) -> List<Bool> {
     } else if is_resumed or interval == links[index - 1].interval {
       began_with = links[run_start].interval
       opening = links[run_start].description
-      has_lost_start = opening.is_just_below_skip and not opening.has_stated_depth()
+      has_lost_start = opening.is_in_reach_of_lost_page and not opening.has_stated_depth()
       if has_lost_start { displaced[run_start] = true }
       for above in settled + 1..index + 1 {
         if links[above].interval != began_with { has_gone_elsewhere = true }
@@ -219,5 +219,6 @@ fn displaced_by_spares(links: [Link], intervals: [Interval]) -> List<Bool> {
 // Where pages skip some depth, a description that seems pushed down from above it may be a note on
 // that gap, or be about a layer on a page that was lost.
 fn crosses_skipped_depth(found: Link, intervals: [Interval]) -> Bool {
-  found.description.may_move_up() and intervals[found.interval].top < found.description.last_skip
+  found.description.may_move_up()
+    and intervals[found.interval].top < found.description.top_of_skipped_depth
 }

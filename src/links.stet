@@ -77,7 +77,7 @@ pub fn link(descriptions: [Description], intervals: [Interval]) -> List<Link> {
         :stated(_) => not found.is_doubtful
         :position => found.description.is_pushed_down
           or found.is_doubtful
-            == (found.description.is_just_below_skip and any spare in i..result.size {
+            == (found.description.is_in_reach_of_lost_page and any spare in i..result.size {
               is_run(result, i, spare) and is_spare(result, intervals, spare)
             })
       }
@@ -95,7 +95,7 @@ pub fn link(descriptions: [Description], intervals: [Interval]) -> List<Link> {
   claim if succeeds {
     every found in result {
       if may_move_up(found.description)
-          and intervals[found.interval].top < found.description.last_skip {
+          and intervals[found.interval].top < found.description.top_of_skipped_depth {
         found.is_doubtful
       }
     }

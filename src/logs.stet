@@ -3,7 +3,8 @@ part promises, repeats
 
 import ./cores { Core, Material, Row }
 import ./depths { Depth, meters }
-import ./descriptions { Cell }
+import ./cells { Placement }
+import ./descriptions
 import ./drawings {
   end_of, first_label, has_marks_of, is_stacked, is_top_of, label_at, labels_agree, last_label,
   rounded_down, rounded_up, start_of,
@@ -47,10 +48,38 @@ pub fn read(text: Str, repeats: Repeats = :refuse) -> StripLog {
 
   claim if succeeds { result.intervals == intervals.layers_and_gaps(result.core) }
 
-  var document = pages.parse(text), last_drawn: DrawnRow? = none
+  var document = pages.parse(text)
+  (core, placements) = stack_pages(edit document, repeats)
+  layers_and_gaps = intervals.layers_and_gaps(core)
+  top = layers_and_gaps.first()?.top
+    else fail problems.at(1, "the log shows no rock and no missing core")
+  written = descriptions.gather(cells.of_pages(document.pages, placements), top)
+  StripLog {
+    links: links.link(written, layers_and_gaps),
+    intervals: layers_and_gaps,
+    core,
+    document: proof_only(document),
+  }
+}
+
+// Returns the core, and where each page's drawing went in it. Repeats are skipped on the way, since
+// a row can only be one if it doesn't fit below the core so far.
+fn stack_pages(edit document: Document, repeats: Repeats) -> (Core, List<Placement?>) {
+  claim if succeeds { is_reading(result.0.rows, document.pages, document.key) }
+  claim if succeeds {
+    identical(document.key, old document.key)
+      and (if repeats is :refuse { document.pages == old document.pages })
+      and lacks_only_repeats(
+        document.pages,
+        old document.pages,
+        document.key,
+        repeats is :skip_for_cutting,
+      )
+  }
+
+  var core = Core.new(), placements = List<Placement?>(), last_drawn: DrawnRow? = none
   spec parsed = document
   spec var above_number = 0
-  var core = Core.new(), cells = List<Cell>(), last_skip: Depth = 0
   for number in 0..document.pages.size {
     // The core so far is a true reading of the pages so far.
     invariant is_reading(core.rows, document.pages[..number], document.key)
@@ -88,36 +117,16 @@ pub fn read(text: Str, repeats: Repeats = :refuse) -> StripLog {
 
     prove document.pages[..number] == done
 
-    page = document.pages[number]
     spec before = core.rows
-    first_row = core.rows.size
-    row_depths = add_page(edit core, page, document.key)
+    placements.push(add_page(edit core, document.pages[number], document.key))
     proof readings.one_more_page(before, core.rows, document.pages, number, document.key)
-    follows_skipped_depth = core.rows.get(first_row)?.material is some(:not_logged)
-    if follows_skipped_depth {
-      last_skip = core.rows[first_row].top.above
-
-      // Any text that came after the last drawn row may be beside the skipped depth too.
-      below_drawing = (cells.find_last_where(cell => cell.depth is not none) else -1) + 1
-      for edit cell in cells[below_drawing..] { cell.last_skip = last_skip }
-    }
-
-    cells.append(description_cells(page, row_depths, follows_skipped_depth, last_skip))
   }
 
-  layers_and_gaps = intervals.layers_and_gaps(core)
-  top = layers_and_gaps.first()?.top
-    else fail problems.at(1, "the log shows no rock and no missing core")
-  StripLog {
-    links: links.link(descriptions.gather(cells, top), layers_and_gaps),
-    intervals: layers_and_gaps,
-    core,
-    document: proof_only(document),
-  }
+  (core, placements)
 }
 
-// Returns the depth of each of the page's rows, or none for those above or below all that it draws.
-fn add_page(edit core: Core, page: Page, key: Map<Text, Text>) -> List<Depth?> {
+// Returns none if the page draws nothing.
+fn add_page(edit core: Core, page: Page, key: Map<Text, Text>) -> Placement? {
   // The core's last edge isn't a joint yet, so it's no wider than rounding makes it.
   proved require if core.rows.last() is some(last) { last.bottom.below <= last.bottom.above + 1 }
 
@@ -126,13 +135,12 @@ fn add_page(edit core: Core, page: Page, key: Map<Text, Text>) -> List<Depth?> {
     labels_agree(page) and is_stacked(old core.rows, core.rows, page, end_of(page), key)
   }
 
-  var row_depths = List<Depth?>()
-  row_depths.grow_to(page.rows.size, none)
-
   // A page that only finishes a description needs no scale.
-  first = page.rows.find_where(row => row.is_drawn()) else return row_depths
+  first = page.rows.find_where(row => row.is_drawn()) else return none
   last = page.rows.find_last_where(row => row.is_drawn()) else panic("a row is drawn")
   ruler = ruler_of(page)
+  rows_above = core.rows.size
+  var row_tops = List<Depth>()
 
   // Blank rows are added too. If one were skipped, it could pass for rounding between two pages.
   prove first == start_of(page) and last + 1 == end_of(page)
@@ -144,10 +152,13 @@ fn add_page(edit core: Core, page: Page, key: Map<Text, Text>) -> List<Depth?> {
     }
 
     add_row(edit core, place(page, index, ruler, key), page.rows[index].line)
-    row_depths[index] = core.rows[core.rows.size - 1].top.above
+    row_tops.push(core.rows[core.rows.size - 1].top.above)
   }
 
-  row_depths
+  // The core fills any skipped depth with a row of its own, above the page's first.
+  added = core.rows[rows_above]
+  skipped_from = if added.material is :not_logged { some(added.top.above) } else { none }
+  Placement { first_row: first, row_tops, skipped_from }
 }
 
 fn add_row(edit core: Core, row: Row, line: Int) {
@@ -159,33 +170,6 @@ fn add_row(edit core: Core, row: Row, line: Int) {
       "this row starts at {start} m, but the log has already reached {reached} m",
     )
   }
-}
-
-fn description_cells(
-  page: Page,
-  row_depths: [Depth?],
-  follows_skipped_depth: Bool,
-  last_skip: Depth,
-) -> List<Cell> {
-  first = page.rows.find_where(row => not row.is_empty()) else page.rows.size
-  last = page.rows.find_last_where(row => not row.is_empty()) else -1
-  var cells = List<Cell>(), drawn_above = 0
-  for index in 0..page.rows.size {
-    if page.rows[index].is_repeat { continue }
-    cells.push(Cell {
-      line: page.rows[index].line,
-      text: page.rows[index].description,
-      depth: row_depths[index],
-      is_padding: index < first or index > last,
-      follows_skipped_depth: follows_skipped_depth and index == first,
-      is_just_below_skip: follows_skipped_depth and drawn_above < 2,
-      last_skip,
-    })
-
-    if page.rows[index].is_drawn() { drawn_above += 1 }
-  }
-
-  cells
 }
 
 spec fn is_ruler_of(ruler: Ruler, page: Page) -> Bool {

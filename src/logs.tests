@@ -534,7 +534,7 @@ test "a description on the wrong layer is marked, unless the slip ends on a gap"
   starred = log.links.filter(link => link.description.text.starts_with("Text"))
   expect starred.size == true_depths.size
   for link in log.links.filter(link => not link.description.text.starts_with("Text")) {
-    expect link.is_doubtful and link.description.last_skip > 0
+    expect link.is_doubtful and link.description.top_of_skipped_depth > 0
   }
 
   // A description that slips onto a gap looks like the gap's own, so it leaves none to spare.
