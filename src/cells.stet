@@ -41,7 +41,7 @@ pub fn of_pages(pages: [Page], placements: [Placement?]) -> List<Cell> {
     last = page.rows.find_last_where(row => not row.is_empty()) else -1
     var drawn_above = 0
     for index, row in page.rows {
-      if row.is_repeat { continue }
+      if row.is_skipped { continue }
       cells.push(Cell {
         line: row.line,
         text: row.description,

@@ -4,13 +4,13 @@ import ./cores { Material, Row }
 import ./depths { Edge }
 import ./pages { Page, PrintedRow }
 
-pub spec fn has_core(printed: PrintedRow) -> Bool { printed.is_missing or printed.pattern.size > 0 }
+pub spec fn is_drawn(printed: PrintedRow) -> Bool { printed.is_missing or printed.pattern.size > 0 }
 
 // A page's drawing runs from its first row with rock or missing core to just past its last.
-pub spec fn start_of(page: Page) -> Int { page.rows.find_where(row => has_core(row)) else 0 }
+pub spec fn start_of(page: Page) -> Int { page.rows.find_where(row => is_drawn(row)) else 0 }
 
 pub spec fn end_of(page: Page) -> Int {
-  (page.rows.find_last_where(row => has_core(row)) else -1) + 1
+  (page.rows.find_last_where(row => is_drawn(row)) else -1) + 1
 }
 
 pub spec fn first_label(page: Page) -> Int {
@@ -66,13 +66,17 @@ pub spec fn is_top_of(edge: Edge, page: Page, index: Int) -> Bool {
   edge.above == rounded_down(page, index) and edge.below == rounded_up(page, index)
 }
 
+// A pattern that isn't in the key is the name of its own rock.
+pub spec fn rock_by_key(printed: PrintedRow, key: Map<Text, Text>) -> Text {
+  key.get(printed.pattern) else printed.pattern
+}
+
 pub spec fn is_material_of(material: Material, printed: PrintedRow, key: Map<Text, Text>) -> Bool {
   match material {
     :missing => printed.is_missing
-    :not_logged => not has_core(printed)
-    :rock(name) => has_core(printed)
-      and not printed.is_missing
-      and name == (key.get(printed.pattern) else printed.pattern)
+    :not_logged => not is_drawn(printed)
+    :rock(name) =>
+      is_drawn(printed) and not printed.is_missing and name == rock_by_key(printed, key)
   }
 }
 
@@ -97,7 +101,7 @@ pub spec fn shows(row: Row, page: Page, index: Int, key: Map<Text, Text>) -> Boo
     and is_edge_of(row.bottom, page, index + 1)
 }
 
-pub spec fn is_drawn(page: Page) -> Bool { start_of(page) < end_of(page) }
+pub spec fn has_drawing(page: Page) -> Bool { start_of(page) < end_of(page) }
 
 // Whether the last of `after` are this page's rows as far as `end`, and the rest are `before`, with
 // a joint or a gap between them.

@@ -1,9 +1,9 @@
 // Reads a whole log, by placing each page's rows at their depths.
 part promises, repeats
 
+import ./cells { Placement }
 import ./cores { Core, Material, Row }
 import ./depths { Depth, meters }
-import ./cells { Placement }
 import ./descriptions
 import ./drawings {
   end_of, first_label, has_marks_of, is_stacked, is_top_of, label_at, labels_agree, last_label,
@@ -13,15 +13,15 @@ import ./intervals { Interval }
 import ./links { Link }
 import ./pages { Document, Page, PrintedRow }
 import ./problems
-import ./overlaps { is_last_drawn, is_without_repeat, lacks_only_repeats }
 import ./readings { is_reading }
+import ./repeat_rules { is_last_drawing, skips_a_repeat, skips_only_repeats }
 import ./scales { Label, Ruler }
 
 pub data StripLog {
   core: Core,
   intervals: List<Interval>,
   links: List<Link>,
-  document: ProofOnly<Document>,  // The pages that were read, with any repeats rubbed out.
+  document: ProofOnly<Document>,  // The pages that were read, with any repeats skipped.
 }
 
 pub fn StripLog.has_rock(self, name: Str) -> Bool {
@@ -38,7 +38,7 @@ pub fn read(text: Str, repeats: Repeats = :refuse) -> StripLog {
   claim if succeeds and pages.parse(text) returns parsed {
     identical(result.document.key, parsed.key)
       and (if repeats is :refuse { result.document.pages == parsed.pages })
-      and lacks_only_repeats(
+      and skips_only_repeats(
         result.document.pages,
         parsed.pages,
         parsed.key,
@@ -69,7 +69,7 @@ fn stack_pages(edit document: Document, repeats: Repeats) -> (Core, List<Placeme
   claim if succeeds {
     identical(document.key, old document.key)
       and (if repeats is :refuse { document.pages == old document.pages })
-      and lacks_only_repeats(
+      and skips_only_repeats(
         document.pages,
         old document.pages,
         document.key,
@@ -84,12 +84,12 @@ fn stack_pages(edit document: Document, repeats: Repeats) -> (Core, List<Placeme
     // The core so far is a true reading of the pages so far.
     invariant is_reading(core.rows, document.pages[..number], document.key)
 
-    // Only repeats have been rubbed out, and `last_drawn` is the foot of the last page that draws.
+    // Only repeats have been skipped, and `last_drawn` is the foot of the last page that draws.
     invariant every later in number..parsed.pages.size {
       document.pages[later] == parsed.pages[later]
     }
 
-    invariant lacks_only_repeats(
+    invariant skips_only_repeats(
       document.pages,
       parsed.pages,
       parsed.key,
@@ -97,7 +97,7 @@ fn stack_pages(edit document: Document, repeats: Repeats) -> (Core, List<Placeme
     )
     invariant if last_drawn is some(above) {
       repeats is not :refuse
-        and is_last_drawn(document.pages, above_number, number)
+        and is_last_drawing(document.pages, above_number, number)
         and is_foot_of(above, document.pages[above_number])
     }
 
@@ -108,7 +108,7 @@ fn stack_pages(edit document: Document, repeats: Repeats) -> (Core, List<Placeme
       }
 
       last_drawn = last_drawn_row(document.pages[number]) else last_drawn
-      spec above_number = if drawings.is_drawn(document.pages[number]) {
+      spec above_number = if drawings.has_drawing(document.pages[number]) {
         number
       } else {
         above_number
@@ -130,8 +130,8 @@ fn add_page(edit core: Core, page: Page, key: Map<Text, Text>) -> Placement? {
   // The core's last edge isn't a joint yet, so it's no wider than rounding makes it.
   proved require if core.rows.last() is some(last) { last.bottom.below <= last.bottom.above + 1 }
 
-  claim if succeeds and not drawings.is_drawn(page) { core.rows == old core.rows }
-  claim if succeeds and drawings.is_drawn(page) {
+  claim if succeeds and not drawings.has_drawing(page) { core.rows == old core.rows }
+  claim if succeeds and drawings.has_drawing(page) {
     labels_agree(page) and is_stacked(old core.rows, core.rows, page, end_of(page), key)
   }
 

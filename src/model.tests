@@ -315,8 +315,8 @@ test "every kind of joint matches the model" {
   }
 }
 
-// Leaves the row blank, and unlabeled too if the page has enough labels without it.
-fn blanked(page: Drawing, row: Int) -> Drawing {
+// A skipped row is blank, and unlabeled too if the page has enough labels without it.
+fn with_row_skipped(page: Drawing, row: Int) -> Drawing {
   var lines = page.lines
   lines[row] = Line { ..lines[row], label: none, mark: :blank }
   needed = if page.height.line.is_empty() { 2 } else { 1 }
@@ -332,16 +332,15 @@ fn lies_at(page: Drawing, row: Int, top: Int, bottom: Int) -> Bool {
   (tops[row] - top).abs() < millimeter and (tops[row + 1] - bottom).abs() < millimeter
 }
 
-// Leaves each repeat blank. Returns no pages if one disputes sound rock or is wrongly labeled, or a
-// page has no scale.
-fn without_repeats(pages: [Drawing]) -> List<Drawing> {
+// Returns no pages if a repeat disputes sound rock or is wrongly labeled, or a page has no scale.
+fn with_repeats_skipped(pages: [Drawing]) -> List<Drawing> {
   var kept = List<Drawing>(), above: (Int, Int, Mark)? = none
   for printed in pages {
     var page = printed
     if printed.lines.find_where(line => line.mark != :blank) is some(first)
         and above is some((top, bottom, mark))
         and (lies_at(printed, first, top, bottom)
-          or lies_at(blanked(printed, first), first, top, bottom))
+          or lies_at(with_row_skipped(printed, first), first, top, bottom))
         and read_slowly(kept + [printed]) is none {
       repeat = printed.lines[first]
       agrees = repeat.mark.fracture == " " and repeat.mark.material == mark.material
@@ -350,7 +349,7 @@ fn without_repeats(pages: [Drawing]) -> List<Drawing> {
         return []
       }
 
-      page = blanked(printed, first)
+      page = with_row_skipped(printed, first)
     }
 
     if page.lines.find_last_where(line => line.mark != :blank) is some(last) {
@@ -366,7 +365,7 @@ fn without_repeats(pages: [Drawing]) -> List<Drawing> {
 
 fn expect_repeats_agree(pages: [Drawing], length: Int, kerf: Int) {
   report = report_of(pages, length, kerf, :skip_for_cutting)
-  expect_model_agrees(without_repeats(pages), length, kerf, report)
+  expect_model_agrees(with_repeats_skipped(pages), length, kerf, report)
 
   // The option changes nothing in a log that's accepted without it.
   if report_of(pages, length, kerf) is some(plain) {

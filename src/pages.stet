@@ -20,7 +20,7 @@ pub data PrintedRow {
   is_fractured: Bool,
   is_missing: Bool,
   description: Text,
-  is_repeat: Bool = false,  // It was only there for lining up, and has been rubbed out.
+  is_skipped: Bool = false,  // It was a repeat, and now only keeps its place on the page's scale.
 } where not is_fractured or is_missing or not pattern.is_empty()
 
 // A row with nothing drawn in it may still hold a label, or the end of a description.

@@ -1,17 +1,17 @@
 // The rules that a user relies on, stated from the log's text to the lists that are printed. They
 // don't mention the core, so they hold across each step between the two. `log.document` is the
-// text's pages, which `read` claims to lack nothing but the repeats that it was asked to skip.
+// text's pages, in which `read` claims to have skipped nothing but repeats, and only if asked to.
 part of logs
 
 import ./cores
 import ./depths { Depth, Length }
-import ./drawings { end_of, rounded_down, rounded_up, start_of }
+import ./drawings { end_of, rock_by_key, rounded_down, rounded_up, start_of }
 import ./intervals { FractureZone, Interval }
 import ./orders { Request }
-import ./overlaps
 import ./pages { Document, Page }
 import ./plans
 import ./readings { is_reached }
+import ./repeat_rules
 import ./specimens { Piece }
 
 // Whether the row at `index` covers any of the depth from `top` to `bottom`, however little.
@@ -30,7 +30,7 @@ spec fn is_drawn_sound(document: Document, specimen: Piece) -> Bool {
           printed.pattern.size > 0
             and not printed.is_fractured
             and not printed.is_missing
-            and specimen.rock == (document.key.get(printed.pattern) else printed.pattern)
+            and specimen.rock == rock_by_key(printed, document.key)
         }
       }
     }
@@ -76,7 +76,7 @@ pub proof fn ordered_specimens_are_sound(
 }
 
 // A specimen that's sound by the rows that were read is sound by the repeats that were skipped too,
-// but for the millimeter by which they may be out of line. If a repeat's label was rubbed out, its
+// but for the millimeter by which they may be out of line. If a repeat's label was skipped too, its
 // depth is what the page gives it both with that label and without.
 pub proof fn skipping_hides_no_flaw(text: Str, specimen: Piece) {
   claim if pages.parse(text) returns document
@@ -90,18 +90,18 @@ pub proof fn skipping_hides_no_flaw(text: Str, specimen: Piece) {
         printed = page.rows[first]
         not printed.is_fractured
           and not printed.is_missing
-          and specimen.rock == (document.key.get(printed.pattern) else printed.pattern)
+          and specimen.rock == rock_by_key(printed, document.key)
       }
     }
   }
 
   prove every page: Page, above: Page, index: Int, above_index: Int {
-    if overlaps.is_near(page, index, above, above_index) {
+    if repeat_rules.is_near(page, index, above, above_index) {
       rounded_down(above, above_index) <= rounded_down(page, index) + 1
         and rounded_up(page, index) <= rounded_up(above, above_index) + 1
     }
   } by {
-    overlaps.rounds_nearby(page, index, above, above_index)
+    repeat_rules.rounds_nearby(page, index, above, above_index)
   }
 }
 

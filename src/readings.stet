@@ -1,7 +1,8 @@
 // What it means for a core to be a true reading of a log's pages. Nothing here is built.
 import ./cores { Row, is_filler }
 import ./drawings {
-  end_of, is_drawn, is_stacked, is_top_of, labels_agree, rounded_down, rounded_up, shows, start_of,
+  end_of, has_drawing, is_stacked, is_top_of, labels_agree, rounded_down, rounded_up, shows,
+  start_of,
 }
 import ./pages { Page }
 
@@ -43,7 +44,8 @@ pub spec fn invents_nothing(rows: [Row], pages: [Page], key: Map<Text, Text>) ->
 // Whether some page's drawing touches the millimeter that begins at `depth`.
 pub spec fn is_reached(pages: [Page], depth: Int) -> Bool {
   any page in pages {
-    is_drawn(page) and rounded_down(page, start_of(page)) <= depth < rounded_up(page, end_of(page))
+    has_drawing(page)
+      and rounded_down(page, start_of(page)) <= depth < rounded_up(page, end_of(page))
   }
 }
 
@@ -58,11 +60,11 @@ pub spec fn bridges_nothing(rows: [Row], pages: [Page]) -> Bool {
 pub spec fn spans_the_drawings(rows: [Row], pages: [Page], key: Map<Text, Text>) -> Bool {
   (if rows.size > 0 {
     (any page in pages {
-      is_drawn(page) and is_top_of(rows[0].top, page, start_of(page))
+      has_drawing(page) and is_top_of(rows[0].top, page, start_of(page))
     }) and any page in pages { is_at(rows, rows.size - 1, page, end_of(page) - 1, key) }
   })
     and every page in pages {
-      if is_drawn(page) {
+      if has_drawing(page) {
         rows.size > 0 and rounded_down(page, end_of(page)) <= rows[rows.size - 1].bottom.above
       }
     }
@@ -72,9 +74,9 @@ pub spec fn spans_the_drawings(rows: [Row], pages: [Page], key: Map<Text, Text>)
 // for rounding.
 pub spec fn depths_agree(pages: [Page]) -> Bool {
   every number, page in pages {
-    if is_drawn(page) {
+    if has_drawing(page) {
       labels_agree(page) and every above in pages[..number] {
-        if is_drawn(above) {
+        if has_drawing(above) {
           rounded_down(above, end_of(above)) <= rounded_up(page, start_of(page))
         }
       }
@@ -94,7 +96,7 @@ pub proof fn one_more_page(
 
   spec page = pages[count]
 
-  require if is_drawn(page) {
+  require if has_drawing(page) {
     labels_agree(page) and is_stacked(before, after, page, end_of(page), key)
   } else {
     after == before
@@ -102,7 +104,7 @@ pub proof fn one_more_page(
 
   claim is_reading(after, pages[..count + 1], key)
 
-  if is_drawn(page) {
+  if has_drawing(page) {
     spec done = pages[..count]
     spec now = pages[..count + 1]
     spec base = after.size - (end_of(page) - start_of(page))

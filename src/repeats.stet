@@ -5,9 +5,9 @@ import ./blanks
 import ./cores { Core }
 import ./depths { meters }
 import ./drawings { end_of, start_of }
-import ./overlaps { is_without_repeat }
 import ./pages { Page, PrintedRow }
 import ./problems
+import ./repeat_rules { skips_a_repeat }
 import ./scales { Ruler }
 
 // What to do with a repeat. If specimens will be cut, it's held to more.
@@ -17,7 +17,7 @@ pub type Repeats = refuse | skip_for_listing | skip_for_cutting
 data DrawnRow { ruler: Ruler, index: Size, printed: PrintedRow }
 
 spec fn is_foot_of(row: DrawnRow, page: Page) -> Bool {
-  drawings.is_drawn(page)
+  drawings.has_drawing(page)
     and is_ruler_of(row.ruler, page)
     and row.index == end_of(page) - 1
     and row.printed == page.rows[row.index]
@@ -25,15 +25,14 @@ spec fn is_foot_of(row: DrawnRow, page: Page) -> Bool {
 
 fn last_drawn_row(page: Page) -> DrawnRow? {
   claim if succeeds {
-    if result is some(row) { is_foot_of(row, page) } else { not drawings.is_drawn(page) }
+    if result is some(row) { is_foot_of(row, page) } else { not drawings.has_drawing(page) }
   }
 
   index = try page.rows.find_last_where(row => row.is_drawn())
   DrawnRow { ruler: ruler_of(page), index, printed: page.rows[index] }
 }
 
-// Rubs out the page's first drawn row if it repeats `above`, which is the last in the core. The row
-// keeps its place, so that no other moves.
+// Skips the page's first drawn row if it repeats `above`, which is the last in the core.
 fn skip_repeat(
   edit page: Page,
   above: DrawnRow,
@@ -44,7 +43,7 @@ fn skip_repeat(
   claim if succeeds and page != old page {
     every earlier: Page {
       if is_foot_of(above, earlier) {
-        is_without_repeat(page, old page, earlier, key, repeats is :skip_for_cutting)
+        skips_a_repeat(page, old page, earlier, key, repeats is :skip_for_cutting)
       }
     }
   }
@@ -57,7 +56,7 @@ fn skip_repeat(
   if not is_refused { return }
 
   // A scale that's taken from labels further down may drift before it gets up to the repeat.
-  kept = without_row(page, index)
+  kept = with_row_skipped(page, index)
   if not lines_up(kept, index, above) and not lines_up(page, index, above) { return }
 
   repeat = page.rows[index]
@@ -88,7 +87,7 @@ fn skip_repeat(
 fn lines_up(page: Page, index: Size, above: DrawnRow) -> Bool {
   require index < page.rows.size
   claim every earlier: Page {
-    if result and is_foot_of(above, earlier) { overlaps.lies_on_foot(page, index, earlier) }
+    if result and is_foot_of(above, earlier) { repeat_rules.lies_on_foot(page, index, earlier) }
   }
 
   ruler = ruler_of(page) catch _ { return false }
@@ -96,10 +95,11 @@ fn lines_up(page: Page, index: Size, above: DrawnRow) -> Bool {
     and ruler.is_level(index + 1, above.ruler, above.index + 1)
 }
 
-// The row's label may be rounded, which would move the whole page, so it's left only if needed.
-fn without_row(take page: Page, index: Size) -> Page {
+// A skipped row keeps its place, so that no other moves. Its label may be rounded, which would move
+// the whole page, so that's left only if it's needed.
+fn with_row_skipped(take page: Page, index: Size) -> Page {
   require index < page.rows.size
-  claim if index == start_of(old page) { overlaps.is_rubbed_out(result, old page) }
+  claim if index == start_of(old page) { repeat_rules.skips_first_row(result, old page) }
 
   label = page.rows[index].label
   page.rows[index] = PrintedRow {
@@ -109,7 +109,7 @@ fn without_row(take page: Page, index: Size) -> Page {
     is_fractured: false,
     is_missing: false,
     description: "",
-    is_repeat: true,
+    is_skipped: true,
   }
 
   if not has_enough_labels(page) { page.rows[index].label = label }

@@ -1,8 +1,8 @@
-// What it means for a log's pages to lack only their repeats. Nothing here is built, and it calls
-// none of the code that it checks.
+// What it means to skip a log's repeats, and nothing else. Nothing here is built, and it calls none
+// of the code that it checks.
 import ./drawings {
-  end_of, first_label, has_core, is_drawn, label_at, rounded_down, rounded_up, scale_millimeters,
-  scale_rows, start_of,
+  end_of, first_label, has_drawing, is_drawn, label_at, rock_by_key, rounded_down, rounded_up,
+  scale_millimeters, scale_rows, start_of,
 }
 import ./pages { Page, PrintedRow }
 
@@ -46,9 +46,7 @@ pub spec fn is_as_sound(
   if not original.is_fractured and not original.is_missing {
     not repeat.is_fractured
       and if is_for_cutting {
-        not repeat.is_missing
-          and (key.get(repeat.pattern) else repeat.pattern)
-            == (key.get(original.pattern) else original.pattern)
+        not repeat.is_missing and rock_by_key(repeat, key) == rock_by_key(original, key)
       }
   }
 }
@@ -64,14 +62,14 @@ spec fn has_other_labels(page: Page, index: Int) -> Bool {
   }
 }
 
-// Whether `kept` is the page with nothing drawn on its first drawn row. That row's label is left
-// only if the page needs it.
-pub spec fn is_rubbed_out(kept: Page, page: Page) -> Bool {
+// Whether `kept` is the page with its first drawn row skipped. That row keeps its place but draws
+// nothing, and its label is left only if the page needs it.
+pub spec fn skips_first_row(kept: Page, page: Page) -> Bool {
   kept.scale == page.scale
     and kept.rows.size == page.rows.size
     and every index in 0..page.rows.size {
       if index == start_of(page) {
-        not has_core(kept.rows[index])
+        not is_drawn(kept.rows[index])
           and if has_other_labels(page, index) {
             kept.rows[index].label is none
           } else {
@@ -87,18 +85,18 @@ pub spec fn lies_on_foot(page: Page, index: Int, above: Page) -> Bool {
   is_near(page, index, above, end_of(above) - 1) and is_near(page, index + 1, above, end_of(above))
 }
 
-// Whether `kept` is the page without a first row that repeats the last one of `above`. That row's
+// Whether `kept` skips the page's first drawn row, and that repeats the last one of `above`. Its
 // depth may be taken with its own label or without.
-pub spec fn is_without_repeat(
+pub spec fn skips_a_repeat(
   kept: Page,
   page: Page,
   above: Page,
   key: Map<Text, Text>,
   is_for_cutting: Bool,
 ) -> Bool {
-  is_drawn(page)
-    and is_drawn(above)
-    and is_rubbed_out(kept, page)
+  has_drawing(page)
+    and has_drawing(above)
+    and skips_first_row(kept, page)
     and (lies_on_foot(kept, start_of(page), above) or lies_on_foot(page, start_of(page), above))
     and (if page.rows[start_of(page)].label is some(depth) {
       rounded_down(above, end_of(above) - 1) <= depth <= rounded_up(above, end_of(above) - 1)
@@ -107,12 +105,12 @@ pub spec fn is_without_repeat(
 }
 
 // Whether no page after the one at `above` draws anything, until the one at `number`.
-pub spec fn is_last_drawn(pages: [Page], above: Int, number: Int) -> Bool {
+pub spec fn is_last_drawing(pages: [Page], above: Int, number: Int) -> Bool {
   0 <= above < number <= pages.size
-    and every between in above + 1..number { not is_drawn(pages[between]) }
+    and every between in above + 1..number { not has_drawing(pages[between]) }
 }
 
-pub spec fn lacks_only_repeats(
+pub spec fn skips_only_repeats(
   kept: [Page],
   pages: [Page],
   key: Map<Text, Text>,
@@ -120,8 +118,8 @@ pub spec fn lacks_only_repeats(
 ) -> Bool {
   kept.size == pages.size and every number in 0..pages.size {
     kept[number] == pages[number] or any above in 0..number {
-      is_last_drawn(kept, above, number)
-        and is_without_repeat(kept[number], pages[number], kept[above], key, is_for_cutting)
+      is_last_drawing(kept, above, number)
+        and skips_a_repeat(kept[number], pages[number], kept[above], key, is_for_cutting)
     }
   }
 }
