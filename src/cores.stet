@@ -34,20 +34,17 @@ pub spec fn is_joint(joint: Edge, a: Edge, b: Edge) -> Bool {
 pub spec fn is_filler(row: Row) -> Bool { row.material is :not_logged and not row.is_fractured }
 
 // Two pages may round the edge between them differently, so the joint allows for both.
-fn joint_of(upper: Row, lower: Row) -> Edge {
-  Edge {
-    above: min(upper.bottom.above, lower.top.above),
-    below: max(upper.bottom.below, lower.top.below),
-  }
+fn joint_of(upper: Edge, lower: Edge) -> Edge {
+  Edge { above: min(upper.above, lower.above), below: max(upper.below, lower.below) }
 }
 
-// Whether the row starts too high to be added.
-pub fn Core.overlaps(self, row: Row) -> Bool {
+// Whether a row with these edges starts too high to be added.
+pub fn Core.overlaps(self, top: Edge, bottom: Edge) -> Bool {
   previous = @rows.last() else return false
-  joint = joint_of(previous, row)
-  row.top.below < previous.bottom.above
+  joint = joint_of(previous.bottom, top)
+  top.below < previous.bottom.above
     or joint.above <= previous.top.above
-    or joint.below > row.bottom.below
+    or joint.below > bottom.below
 }
 
 // Adds a row at the bottom. Any depth that it skips becomes a row that's not logged.
@@ -93,8 +90,8 @@ pub fn Core.add(edit self, row: Row) {
     return
   }
 
-  if @overlaps(row) { fail Overlap { bottom: previous.bottom } }
-  joint = joint_of(previous, row)
+  if @overlaps(row.top, row.bottom) { fail Overlap { bottom: previous.bottom } }
+  joint = joint_of(previous.bottom, row.top)
   @rows[@rows.size - 1] = Row { ..previous, bottom: joint }
   @rows.push(Row { ..row, top: joint })
 }

@@ -79,7 +79,6 @@ fn stack_pages(edit document: Document, repeats: Repeats) -> (Core, List<Placeme
 
   var core = Core.new(), placements = List<Placement?>(), last_drawn: DrawnRow? = none
   spec parsed = document
-  spec var above_number = 0
   for number in 0..document.pages.size {
     // The core so far is a true reading of the pages so far.
     invariant is_reading(core.rows, document.pages[..number], document.key)
@@ -97,22 +96,17 @@ fn stack_pages(edit document: Document, repeats: Repeats) -> (Core, List<Placeme
     )
     invariant if last_drawn is some(above) {
       repeats is not :refuse
-        and is_last_drawing(document.pages, above_number, number)
-        and is_foot_of(above, document.pages[above_number])
+        and is_last_drawing(document.pages, above.page_number, number)
+        and is_foot_of(above, document.pages[above.page_number])
     }
 
     spec done = document.pages[..number]
-    if repeats is not :refuse {
-      if last_drawn is some(above) {
-        skip_repeat(edit document.pages[number], above, core, document.key, repeats)
-      }
+    if last_drawn is some(above) {
+      skip_repeat(edit document.pages[number], above, core, document.key, repeats)
+    }
 
-      last_drawn = last_drawn_row(document.pages[number]) else last_drawn
-      spec above_number = if drawings.has_drawing(document.pages[number]) {
-        number
-      } else {
-        above_number
-      }
+    if repeats is not :refuse {
+      last_drawn = last_drawn_row(document.pages[number], number) else last_drawn
     }
 
     prove document.pages[..number] == done

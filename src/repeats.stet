@@ -4,17 +4,17 @@ part of logs
 import ./blanks
 import ./cores { Core }
 import ./depths { meters }
-import ./drawings { end_of, start_of }
+import ./drawings { end_of, rounded_down, rounded_up, start_of }
 import ./pages { Page, PrintedRow }
-import ./problems
+import ./problems { Problem }
 import ./repeat_rules { skips_a_repeat }
 import ./scales { Ruler }
 
 // What to do with a repeat. If specimens will be cut, it's held to more.
 pub type Repeats = refuse | skip_for_listing | skip_for_cutting
 
-// The row at `index` on the page that `ruler` measures.
-data DrawnRow { ruler: Ruler, index: Size, printed: PrintedRow }
+// The row at `index` on a page, which `ruler` measures.
+data DrawnRow { page_number: Size, ruler: Ruler, index: Size, printed: PrintedRow }
 
 spec fn is_foot_of(row: DrawnRow, page: Page) -> Bool {
   drawings.has_drawing(page)
@@ -23,13 +23,13 @@ spec fn is_foot_of(row: DrawnRow, page: Page) -> Bool {
     and row.printed == page.rows[row.index]
 }
 
-fn last_drawn_row(page: Page) -> DrawnRow? {
+fn last_drawn_row(page: Page, page_number: Size) -> DrawnRow? {
   claim if succeeds {
     if result is some(row) { is_foot_of(row, page) } else { not drawings.has_drawing(page) }
   }
 
   index = try page.rows.find_last_where(row => row.is_drawn())
-  DrawnRow { ruler: ruler_of(page), index, printed: page.rows[index] }
+  DrawnRow { page_number, ruler: ruler_of(page), index, printed: page.rows[index] }
 }
 
 // Skips the page's first drawn row if it repeats `above`, which is the last in the core.
@@ -49,17 +49,53 @@ fn skip_repeat(
   }
 
   index = page.rows.find_where(row => row.is_drawn()) else return
+  kept = skipped_if_repeat(page, index, above, core) else return
+  check_repeat(page.rows[index], above, key, repeats)
+  page = kept
+}
 
-  // A repeat can't be placed if its label doesn't fit the others, or if it's of the hole's first
-  // row and rounding has put it just above 0 m.
-  is_refused = core.overlaps(place(page, index, ruler_of(page), key)) catch _ { true }
-  if not is_refused { return }
+// Returns the page with the row at `index` skipped, or none if that row isn't a repeat.
+fn skipped_if_repeat(page: Page, index: Size, above: DrawnRow, core: Core) -> Page? {
+  require index < page.rows.size
+
+  if fits_below(core, page, index) { return none }
 
   // A scale that's taken from labels further down may drift before it gets up to the repeat.
   kept = with_row_skipped(page, index)
-  if not lines_up(kept, index, above) and not lines_up(page, index, above) { return }
+  if lines_up(kept, index, above) or lines_up(page, index, above) { kept } else { none }
+}
 
-  repeat = page.rows[index]
+// Whether the row at `index` could be added to the core as it's printed, and so isn't a repeat.
+fn fits_below(core: Core, page: Page, index: Size) -> Bool {
+  // A repeat's own label may be the one that doesn't agree with the others.
+  ruler = ruler_if_any(page) else return false
+
+  // Rounding may put a repeat of the hole's first row just above 0 m.
+  top = ruler.top_of(index) else return false
+  bottom = ruler.top_of(index + 1) else return false
+  not core.overlaps(top, bottom)
+}
+
+// Returns none if the page's labels give no scale, or don't agree with it. Unless skipping a repeat
+// mends that, `add_page` goes on to report it.
+fn ruler_if_any(page: Page) -> Ruler? {
+  claim if result is some(ruler) { is_ruler_of(ruler, page) }
+
+  ruler_of(page) catch Problem(_) { none }
+}
+
+// Refuses a repeat that's wrongly labeled, or that shows something that it isn't safe to lose.
+fn check_repeat(repeat: PrintedRow, above: DrawnRow, key: Map<Text, Text>, repeats: Repeats) {
+  claim if succeeds {
+    repeat_rules.is_as_sound(repeat, above.printed, key, repeats is :skip_for_cutting)
+  }
+
+  claim every earlier: Page {
+    if succeeds and is_foot_of(above, earlier) and repeat.label is some(depth) {
+      rounded_down(earlier, above.index) <= depth <= rounded_up(earlier, above.index)
+    }
+  }
+
   top = above.ruler.top_of(above.index) else panic("the row above has been placed")
 
   // The label is checked against the same edge that the claim speaks of.
@@ -79,8 +115,6 @@ fn skip_repeat(
   if addition(repeat, above.printed, key, repeats) is some(added) {
     fail problems.at(repeat.line, "this row repeats line {above.printed.line}, but shows {added}")
   }
-
-  page = kept
 }
 
 // Whether the page's labels put the row at `index` within a millimeter of `above`, top and bottom.
@@ -90,7 +124,7 @@ fn lines_up(page: Page, index: Size, above: DrawnRow) -> Bool {
     if result and is_foot_of(above, earlier) { repeat_rules.lies_on_foot(page, index, earlier) }
   }
 
-  ruler = ruler_of(page) catch _ { return false }
+  ruler = ruler_if_any(page) else return false
   ruler.is_level(index, above.ruler, above.index)
     and ruler.is_level(index + 1, above.ruler, above.index + 1)
 }
