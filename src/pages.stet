@@ -54,7 +54,7 @@ pub fn parse(text: Str) -> Document {
 
 fn Parser.read(edit self, line: Int, text: Str) {
   // What follows such a break would pass for part of a description or a title, and be lost.
-  if has_line_break(text) {
+  if blanks.has_line_break(text) {
     fail problems.at(line, "this line has a line break in it that isn't LF or CR LF")
   }
 
@@ -93,8 +93,8 @@ fn Parser.read_scale(edit self, line: Int, value: Str) {
 
 fn Parser.read_key(edit self, line: Int, value: Str) {
   (before, after) = value.cut('=')
-  name = blanks.plain(blanks.trim(before))
-  pattern = blanks.plain(blanks.trim(after else ""))
+  name = blanks.plain_name(before)
+  pattern = blanks.plain_name(after else "")
   if name.is_empty() or pattern.is_empty() {
     fail problems.at(line, "expected a rock and its pattern, such as \"Sandstone = ....\"")
   }
@@ -106,16 +106,6 @@ fn Parser.read_key(edit self, line: Int, value: Str) {
   @bars = none
 }
 
-// A break with a control character beyond it is inside the line, so this trims less than `blanks`.
-fn has_line_break(text: Str) -> Bool {
-  inside = unicode.trim_where(
-    text,
-    character => character.is_space() or unicode.is_default_ignorable(character),
-  )
-
-  inside.chars.any(character => character is '\r' | '\u{b}' | '\u{85}' | '\u{2028}' | '\u{2029}')
-}
-
 // Returns the value from a line such as "Scale: 100 mm per row".
 fn setting(text: Str, name: Str) -> Str? {
   (before, after) = text.cut(':')
@@ -123,7 +113,7 @@ fn setting(text: Str, name: Str) -> Str? {
 }
 
 fn is_heading(text: Str) -> Bool {
-  text.lower_ascii().split('|').list().map(name => blanks.plain(blanks.trim(name)))
+  text.lower_ascii().split('|').list().map(name => blanks.plain_name(name))
     is ["depth" | "depth (m)", "rock", "fractures", "missing", "description"]
 }
 
