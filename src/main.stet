@@ -8,6 +8,7 @@ import ./orders { Request }
 import ./plans
 import ./problems { Problem }
 import ./reports
+import ./specimens
 
 // Lists the layers, gaps and fractures in a borehole's strip log, and proposes specimens to cut.
 data Options {
@@ -92,7 +93,8 @@ fn main() -> u8 {
 
   var report = reports.listing(log)
   if options.length is some(length) {
-    report += "\n{reports.cutting_plan(log, length, options.kerf)}"
+    plan = specimens.propose(log.core, length, options.kerf)
+    report += "\n{reports.length_plan(plan, length, options.kerf)}"
   } else if options.order is some(order) {
     plan = plans.cut_order(log.core, requests, options.kerf)
     for at, request in requests { warn_if_short(order, request, plan[at].size, log) }

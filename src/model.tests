@@ -279,7 +279,8 @@ test "the report matches the model" (sheets: Sheets, size: Small, kerf: Small) w
 
 fn report_of(pages: [Drawing], length: Int, kerf: Int, repeats: logs.Repeats = :refuse) -> Text? {
   log = logs.read(print(pages), repeats) catch _ { return none }
-  "{reports.listing(log)}\n{reports.cutting_plan(log, length, kerf)}"
+  plan = specimens.propose(log.core, length, kerf)
+  "{reports.listing(log)}\n{reports.length_plan(plan, length, kerf)}"
 }
 
 // Without the simulated machine, there's time for many more logs.

@@ -3,7 +3,7 @@
 // text's pages, in which `read` claims to have skipped nothing but repeats, and only if asked to.
 part of logs
 
-import ./cores
+import ./cores { Core }
 import ./depths { Depth, Length }
 import ./drawings { end_of, rock_by_key, rounded_down, rounded_up, start_of }
 import ./intervals { FractureZone, Interval }
@@ -36,19 +36,30 @@ spec fn is_drawn_sound(document: Document, specimen: Piece) -> Bool {
     }
 }
 
+// Both ways of cutting claim that their specimens are sound in the core. This carries that back to
+// the pages.
+proof fn sound_rock_is_drawn_sound(core: Core, document: Document) {
+  require readings.is_reading(core.rows, document.pages, document.key)
+  claim every piece: Piece {
+    if specimens.is_sound(core, piece) { is_drawn_sound(document, piece) }
+  }
+
+  prove every piece: Piece {
+    every depth in piece.top..piece.bottom {
+      if specimens.is_sound(core, piece) { is_reached(document.pages, depth) }
+    }
+  } by {
+    cores.rows_cover(core, core.rows.size, depth)
+  }
+}
+
 pub proof fn specimens_are_sound(text: Str, repeats: Repeats, length: Length, kerf: Depth) {
   claim if read(text, repeats) returns log
       and specimens.propose(log.core, length, kerf) returns plan {
     every specimen in plan { is_drawn_sound(log.document, specimen) }
   }
 
-  if read(text, repeats) returns log and specimens.propose(log.core, length, kerf) returns plan {
-    prove every specimen in plan {
-      every depth in specimen.top..specimen.bottom { is_reached(log.document.pages, depth) }
-    } by {
-      cores.rows_cover(log.core, log.core.rows.size, depth)
-    }
-  }
+  if read(text, repeats) returns log { sound_rock_is_drawn_sound(log.core, log.document) }
 }
 
 pub proof fn ordered_specimens_are_sound(
@@ -64,15 +75,7 @@ pub proof fn ordered_specimens_are_sound(
     }
   }
 
-  if read(text, repeats) returns log and plans.cut_order(log.core, requests, kerf) returns plan {
-    prove every found in plan {
-      every specimen in found {
-        every depth in specimen.top..specimen.bottom { is_reached(log.document.pages, depth) }
-      }
-    } by {
-      cores.rows_cover(log.core, log.core.rows.size, depth)
-    }
-  }
+  if read(text, repeats) returns log { sound_rock_is_drawn_sound(log.core, log.document) }
 }
 
 // A specimen that's sound by the rows that were read is sound by the repeats that were skipped too,

@@ -52,18 +52,17 @@ fn fracture_section(log: StripLog) -> Text {
   "Fractures\n{unicode.format_table(rows, [:right, :right, :right])}"
 }
 
-pub fn cutting_plan(log: StripLog, length: Length, kerf: Depth) -> Text {
-  proposed = specimens.propose(log.core, length, kerf)
-  if proposed.is_empty() {
+pub fn length_plan(plan: [Piece], length: Length, kerf: Depth) -> Text {
+  if plan.is_empty() {
     return "No unbroken rock is long enough for a specimen of {length} mm\n"
   }
 
   var rows: List<List<Text>> = [["No.", "Top (m)", "Bottom (m)", "Rock"]]
-  for index, specimen in proposed {
+  for index, specimen in plan {
     rows.push(["{index + 1}", meters(specimen.top), meters(specimen.bottom), specimen.rock])
   }
 
-  count = proposed.size.with_noun("specimen", "specimens")
+  count = plan.size.with_noun("specimen", "specimens")
   "{count} of {length} mm{allowance(kerf)}\n{unicode.format_table(rows, [:right, :right, :right])}"
 }
 
