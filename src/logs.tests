@@ -1,17 +1,8 @@
 import unicode
 import ./problems { Problem }
+import ./samples { described, heading, read_lines, spans }
 import ./specimens
 import ./unseen
-
-// Reads a log in which a line that's just # stands for the heading.
-fn read_lines(lines: [Str]) -> StripLog {
-  heading = "Depth|Rock|Fractures|Missing|Description"
-  read(lines.map(line => Text(if line == "#" { heading } else { line })).join("\n"))
-}
-
-fn spans(log: StripLog) -> List<(Int, Int, Material)> {
-  log.intervals.map(interval => (Int(interval.top), Int(interval.bottom), interval.material))
-}
 
 test "a layer carries on over a change of scale" {
   log = read_lines([
@@ -65,8 +56,7 @@ test "a blank row is a gap even if it covers no millimeter in full" {
 }
 
 test "pages that overlap are refused" {
-  page =
-    "Scale: 1 m per row\nDepth|Rock|Fractures|Missing|Description\n4    |SST |         |       |\n"
+  page = "Scale: 1 m per row\n{heading}\n4    |SST |         |       |\n"
   expect read(page + page) fails Problem {
     line: 6,
     message: "this row starts at 4.000 m, but the log has already reached 5.000 m",
@@ -137,10 +127,6 @@ test "the key names rocks throughout the log, and joins patterns that share a na
   ])
 
   expect spans(log) == [(0, 2000, :rock("Limestone")), (2000, 3000, :rock("SST"))]
-}
-
-fn described(log: StripLog) -> List<(Int, Text, Bool)> {
-  log.links.map(link => (Int(link.interval), link.description.text, link.is_doubtful))
 }
 
 test "descriptions spill over a page's end, and below the end of the hole" {
@@ -797,7 +783,7 @@ const plain_log = """
   Borehole 9
   Key: Sand = SST
   Scale: 1 m per row
-  Depth|Rock|Fractures|Missing|Description
+  {heading}
   -----+----+---------+-------+-----------
   0    |SST |         |       |* Pale,
        |SST |    /    |       |  fine
@@ -806,7 +792,7 @@ const plain_log = """
 
   Page 2
   Scale: 2 m per row
-  Depth|Rock|Fractures|Missing|Description
+  {heading}
   4    |SHL |         |       |* @1 Joint
        |SHL |         |       |
   """
@@ -932,15 +918,15 @@ data Leaf { opening: Opening, body: Body, foot: (Inked, Written) }
 fn print_leaves(leaves: [Leaf], millimeters: Int, has_repeats: Bool) -> Text {
   var text = "", number = 0, last_strips = "", last_text = ""
   for leaf in leaves {
-    heading = "Scale: {millimeters} mm per 3 rows\nDepth|Rock|Fractures|Missing|Description\n"
+    top = "Scale: {millimeters} mm per 3 rows\n{heading}\n"
     if has_repeats and number > 0 and leaf.opening is not :no_repeat {
       is_labeled = leaf.opening is :whole_row
       label = if is_labeled { meters(((number - 1) * millimeters + 1) / 3) } else { "     " }
       text.add(
-        "\n{heading}{label}|{last_strips}|{if leaf.opening is :drawing { "" } else { last_text }}\n"
+        "\n{top}{label}|{last_strips}|{if leaf.opening is :drawing { "" } else { last_text }}\n"
       )
     } else {
-      text.add("\nA title\n{heading}")
+      text.add("\nA title\n{top}")
     }
 
     foot: (Drawn, Written) = (leaf.foot.0, leaf.foot.1)
@@ -971,14 +957,13 @@ test "copying a page's last row to the top of the next changes nothing" (
 }
 
 test "a repeat of the hole's first row is skipped, even if rounding puts it above 0 m" {
-  page = "Scale: 1 m per 3 rows\nDepth|Rock|Fractures|Missing|Description\n"
+  page = "Scale: 1 m per 3 rows\n{heading}\n"
   text = "{page}0    |SST |         |       |\n{page}     |SST |         |       |\n0.333|SHL |         |       |"
   expect spans(read(text, :skip_for_cutting)) == [(0, 333, :rock("SST")), (333, 666, :rock("SHL"))]
 }
 
 test "only one row of a page is a repeat, and a label on it has to fit the scale" {
-  page =
-    "Scale: 1 m per row\nDepth|Rock|Fractures|Missing|Description\n4    |SST |         |       |\n"
+  page = "Scale: 1 m per row\n{heading}\n4    |SST |         |       |\n"
   expect spans(read(page.repeat(3), :skip_for_cutting)) == [(4000, 5000, :rock("SST"))]
   expect read("{page}{page}4    |SST |         |       |", :skip_for_cutting) fails Problem {
     line: 7,

@@ -1,31 +1,10 @@
 // These tests run the real main on a simulated machine.
 import server/scenarios { CommandResult, run_command, start_command, write_file }
-
-const short_log = """
-  Depth | Rock | Fractures | Missing | Description
-  1.0   | SST  |           |         |
-        | SST  |           |         |
-        | SST  |     /     |         |
-        |      |           |    X    |
-  1.4   | SHL  |           |         |
-  """
-
-const short_listing = """
-  Layers and gaps
-  Top (m)  Bottom (m)  Length (mm)  Material        Description
-    1.000       1.300          300  SST
-    1.300       1.400          100  (missing core)
-    1.400       1.500          100  SHL
-
-  Fractures
-  Top (m)  Bottom (m)  Length (mm)
-    1.200       1.300          100
-
-  """
-
-fn with_tool(scene: fn()) {
-  scenarios.run(main, autostart: false, files: [("log", short_log)], scene)
+import ./commands {
+  expect_order, expect_refusal, expect_report, order_heading, short_listing, short_log, with_tool,
+  write_order,
 }
+import ./samples { heading }
 
 test "a log is listed from a file or from standard input" with scenarios {
   with_tool(() => {
@@ -162,15 +141,6 @@ test "a doubtful link is marked and warned of, until its depth is stated" with s
 
     stated = run_command("", input: log.replace("Dark", "@1.2 Dark"))
     expect stated.stdout.contains("SHL       Dark\n") and stated.stderr == ""
-  })
-}
-
-// Expects this report, exit code 0, and a warning for each of the doubtful lines and no others.
-fn expect_report(log: Str, report: Str, doubtful_lines: [Int], arguments: Str = "") {
-  advice = "this description may belong to another layer, so begin it with a depth, such as @12.35"
-  warnings = doubtful_lines.map(line => "striplog: warning: line {line}: {advice}\n").join("")
-  with_tool(() => {
-    expect run_command(arguments, input: log) == CommandResult { stdout: report, stderr: warnings }
   })
 }
 
@@ -776,20 +746,6 @@ test "the order in README.md" with scenarios {
   })
 }
 
-const order_heading = "Test,Length,Count,Rock,From,To\n"
-
-// Expects the log's usual listing and then these tables, with these warnings and exit code 0.
-fn expect_order(log: Str, order: Str, kerf: Int, tables: Str, warnings: [Str] = []) {
-  with_tool(() => {
-    write_file("order.csv", order)
-    listing = run_command("", input: log).stdout
-    expect run_command("--order order.csv --kerf {kerf}", input: log) == CommandResult {
-      stdout: "{listing}\n{tables}\n",
-      stderr: warnings.map(warning => "striplog: warning: order.csv: {warning}\n").join(""),
-    }
-  })
-}
-
 test "an order saves long pieces for later requests" with scenarios {
   log = """
     Scale: 100 mm per row
@@ -955,7 +911,7 @@ test "the log has a rock if it's listed, even if it's all fractured" with scenar
     """
   rock = each("Shale", "--", "Coal", "LST", "(missing core)")
   with_tool(() => {
-    write_file("order.csv", "{order_heading}UCS,1,all,{rock},,\n")
+    write_order("UCS,1,all,{rock},,\n")
     result = run_command("--order order.csv", input: log)
     expect result.stderr.contains("line 2: found 0 specimens")
     expect result.stderr.contains("no such rock") == (rock != "Shale")
@@ -998,10 +954,7 @@ test "names that look the same are one rock, which is ordered as it's listed" wi
 
     """
   requests = "Shear,100,1,Shale 2,,\nDisc,50,2,Red\u{a0}marl,,\nUCS,200,1,Oolitic limestone,,\n"
-  with_tool(() => {
-    write_file("order.csv", "{order_heading}{requests}")
-    expect run_command("--order order.csv", input: log) == CommandResult { stdout: report }
-  })
+  expect_report(log, report, [], requests: requests)
 }
 
 test "a bad order exits with 2, before the log is looked at" with scenarios {
@@ -1012,7 +965,7 @@ test "a bad order exits with 2, before the log is looked at" with scenarios {
 
   log = each("log", "-", "absent")
   with_tool(() => {
-    write_file("order.csv", "{order_heading}{requests}")
+    write_order(requests)
     expect run_command("{log} --order order.csv", input: "not a log\n")
       == CommandResult { exit_code: 2, stderr: "striplog: order.csv: {reason}\n" }
   })
@@ -1029,17 +982,10 @@ test "an order that can't be read is named" with scenarios {
 
 test "--order with --length is a bad option" with scenarios {
   with_tool(() => {
-    write_file("order.csv", "{order_heading}UCS,50,1,,,\n")
+    write_order("UCS,50,1,,,\n")
     result = run_command("log --order order.csv --length 50")
     expect result is CommandResult { exit_code: 2, stdout: "", .. }
     expect result.stderr.contains("--order can't be used with --length")
-  })
-}
-
-fn expect_refusal(log: Str, arguments: Str, reason: Str) {
-  with_tool(() => {
-    expect run_command(arguments, input: log)
-      == CommandResult { exit_code: 1, stderr: "striplog: {reason}\n" }
   })
 }
 
@@ -1206,11 +1152,7 @@ test "an order is cut from a log where only some pages begin with a repeat" with
     UCS-2    10.443      10.583          140  Shale
 
     """
-  with_tool(() => {
-    write_file("order.csv", "{order_heading}UCS,140,2,Shale,,\nDisc,27,2,,,\n")
-    expect run_command("--skip-repeats --order order.csv --kerf 3", input: log)
-      == CommandResult { stdout: report }
-  })
+  expect_report(log, report, [], "--skip-repeats --kerf 3", "UCS,140,2,Shale,,\nDisc,27,2,,,\n")
 }
 
 test "a no-break space will do between a repeat's words, and after an @ depth" with scenarios {
@@ -1313,7 +1255,6 @@ test "a repeat's rounded label costs no specimen" with scenarios {
 
 // Line 7 repeats line 3, and is followed by rows with these labels.
 fn log_with_labels(scale: Str, labels: [Str]) -> Text {
-  heading = "Depth|Rock|Fractures|Missing|Description"
   rows = labels.map(label => "{label.pad_end(5)}|SST |         |       |\n")
   "Scale: 1 m per 3 rows\n{heading}\n1.000|SST |         |       |\n\n{scale}\n{heading}\n{rows.join("")}"
 }
@@ -1402,12 +1343,12 @@ fn log_with_repeat(original: Str, repeat: Str) -> Text {
   """
     Key: SST = ::::
     Scale: 100 mm per row
-    Depth|Rock|Fractures|Missing|Description
+    {heading}
     1.0  |SST |         |       |
          |{original}
 
     Scale: 100 mm per row
-    Depth|Rock|Fractures|Missing|Description
+    {heading}
     1.1  |{repeat}
          |SST |         |       |
     """
@@ -1451,7 +1392,7 @@ test "rock that a repeat disputes is listed as it was first drawn, but never cut
     expect listing == run_command("--skip-repeats", input: log_with_repeat(sound_row, sound_row))
     expect listing.exit_code == 0
 
-    write_file("order.csv", "{order_heading}UCS,300,1,,,\n")
+    write_order("UCS,300,1,,,\n")
     expect run_command("--skip-repeats {cutting}", input: log) == CommandResult {
       exit_code: 1,
       stderr: "striplog: line 9: this row repeats line 5, but shows {added}\n",
