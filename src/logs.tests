@@ -2,6 +2,7 @@ import unicode
 import ./problems { Problem }
 import ./samples { described, heading, read_lines, spans }
 import ./specimens
+import ./strips { Bed, Few, Strips, later_lines, strips_of }
 import ./unseen
 
 test "a layer carries on over a change of scale" {
@@ -343,47 +344,6 @@ test "a spare description below the last row counts as beside the last layer" {
   expect described(log) == [(0, "Pale", false), (0, "Micaceous", false)]
 }
 
-type Few = Int where 1 <= it <= 5
-data Bed { thickness: Few, description_lines: Few, has_gap_below: Bool }
-
-// No two lines are the same, so it shows if one is moved, swapped or repeated.
-fn later_lines(number: Int, bed: Bed) -> List<Text> {
-  List.filled_by(bed.description_lines - 1, line => "part {line} of {number}")
-}
-
-// Writes each bed's description at its top, or as soon below that as there's room.
-fn description_strip(beds: [Bed], spacing: Int) -> List<Text> {
-  var strip = List<Text>(), top = 0
-  for number, bed in beds {
-    strip.grow_to(max(top, strip.size), "")
-    strip.push("* bed {number}")
-    strip.append(later_lines(number, bed))
-    top += bed.thickness + if bed.has_gap_below { 1 } else { 0 }
-    if number < beds.size - 1 { strip.grow_by(spacing, "") }
-  }
-
-  strip
-}
-
-// Prints the drawing beside the description strip, at a meter a row, and reads that log.
-fn read_strips(
-  take drawing: List<Text>,
-  take strip: List<Text>,
-  page_rows: Few,
-  lost_page: Int? = none,
-) -> StripLog {
-  var lines = List<Text>()
-  strip.grow_to(max(strip.size, drawing.size), "")
-  drawing.grow_to(strip.size, "    |         |       ")
-  for row in 0..strip.size {
-    if row / page_rows == lost_page { continue }
-    if row % page_rows == 0 { lines.append(["Scale: 1 m per row", "#"]) }
-    lines.push("{row.zero_pad(5)}|{drawing[row]}|{strip[row]}")
-  }
-
-  read_lines(lines.map(line => line[..]))
-}
-
 test "every description finds its bed, however far it's pushed down" (
   first: Bed,
   rest: List<Bed>,
@@ -391,18 +351,36 @@ test "every description finds its bed, however far it's pushed down" (
   is_spaced: Bool,
 ) {
   beds = [first] + rest
-  var drawing = List<Text>(), expected = List<(Material, Text)>()
+  var expected = List<(Material, Text)>()
   for number, bed in beds {
-    rock = "R{number}"
-    drawing.grow_by(bed.thickness, "{rock.pad_end(4)}|         |       ")
-    if bed.has_gap_below { drawing.push("    |         |   X   ") }
-    expected.push((:rock(rock), ([Text("bed {number}")] + later_lines(number, bed)).join(" ")))
+    lines = [Text("bed {number}")] + later_lines(number, bed)
+    expected.push((:rock("R{number}"), lines.join(" ")))
   }
 
-  log = read_strips(drawing, description_strip(beds, if is_spaced { 1 } else { 0 }), page_rows)
+  log = strips_of(beds, is_spaced).read(page_rows)
   expect log.links.map(link => (log.intervals[link.interval].material, link.description.text))
     == expected
   if not beds.any(bed => bed.has_gap_below) { expect not log.links.any(link => link.is_doubtful) }
+}
+
+type Layers = all_layers | above_the_lost_page
+
+// Loses each middle page in turn, and expects each description on these layers to be right or
+// marked.
+fn expect_lost_pages_are_noticed(beds: [Bed], page_rows: Few, is_spaced: Bool, checked: Layers) {
+  strips = strips_of(beds, is_spaced)
+
+  // Only a page with drawn rows both above and below it can be missed.
+  for lost_page in 1..(strips.drawing.size - 1) / page_rows {
+    log = strips.read(page_rows, lost_page)
+    for link in log.links.filter(link => not link.is_doubtful) {
+      interval = log.intervals[link.interval]
+      if checked is :all_layers or interval.top < lost_page * page_rows * 1000 {
+        number = link.description.text.words().get(1) else panic("a description names its bed")
+        expect interval.material == :rock("R{number}")
+      }
+    }
+  }
 }
 
 test "no layer above a lost page takes another's description without a mark" (
@@ -412,41 +390,7 @@ test "no layer above a lost page takes another's description without a mark" (
   is_spaced: Bool,
 ) {
   beds = [upper] + rest.first_items(6)
-  var drawing = List<Text>()
-  for number, bed in beds {
-    drawing.grow_by(bed.thickness, "R{number}  |         |       ")
-    if bed.has_gap_below { drawing.push("    |         |   X   ") }
-  }
-
-  // Only a page with drawn rows both above and below it can be missed.
-  strip = description_strip(beds, if is_spaced { 1 } else { 0 })
-  for lost_page in 1..(drawing.size - 1) / page_rows {
-    log = read_strips(drawing, strip, page_rows, lost_page)
-    for link in log.links {
-      interval = log.intervals[link.interval]
-      if interval.top < lost_page * page_rows * 1000 and not link.is_doubtful {
-        number = link.description.text.words().get(1) else panic("a description names its bed")
-        expect interval.material == :rock("R{number}")
-      }
-    }
-  }
-}
-
-// Loses each middle page in turn. Each bed is described, and its text begins with its number.
-fn expect_lost_pages_are_noticed(beds: [Bed], page_rows: Few, spacing: Int) {
-  var drawing = List<Text>()
-  for number, bed in beds {
-    drawing.grow_by(bed.thickness, "R{number}  |         |       ")
-  }
-
-  strip = description_strip(beds, spacing)
-  for lost_page in 1..(drawing.size - 1) / page_rows {
-    log = read_strips(drawing, strip, page_rows, lost_page)
-    for link in log.links.filter(link => not link.is_doubtful) {
-      number = link.description.text.words().get(1) else panic("a description names its bed")
-      expect log.intervals[link.interval].material == :rock("R{number}")
-    }
-  }
+  expect_lost_pages_are_noticed(beds, page_rows, is_spaced, :above_the_lost_page)
 }
 
 // A spill can only be seen to reach a page's second row if the page has one.
@@ -457,13 +401,13 @@ test "nor does any layer below one" (beds: List<(Few, Few)>, page_rows: Several,
     Bed { thickness, description_lines, has_gap_below: false }
   })
 
-  expect_lost_pages_are_noticed(unbroken, page_rows, if is_spaced { 1 } else { 0 })
+  expect_lost_pages_are_noticed(unbroken, page_rows, is_spaced, :all_layers)
 }
 
 // Random logs would only sample these. There's room below the first bed's description.
 test "whatever two beds spill from the lost page" {
   page_rows: Few = each(2, 3)
-  spacing = each(0, 1)
+  is_spaced = each(false, true)
   thick = Bed { thickness: page_rows + 1, description_lines: 1, has_gap_below: false }
   for upper_lines in 1..=4 {
     for lower_lines in 1..=4 {
@@ -471,7 +415,8 @@ test "whatever two beds spill from the lost page" {
         upper = Bed { ..thick, thickness, description_lines: upper_lines }
         lower = Bed { ..thick, thickness: 1, description_lines: lower_lines }
         for top in [Bed { ..thick, thickness: page_rows }, thick] {
-          expect_lost_pages_are_noticed([top, upper, lower, thick, thick], page_rows, spacing)
+          beds = [top, upper, lower, thick, thick]
+          expect_lost_pages_are_noticed(beds, page_rows, is_spaced, :all_layers)
         }
       }
     }
@@ -490,31 +435,28 @@ test "a description on the wrong layer is marked, unless the slip ends on a gap"
   page_rows: Few,
   is_spaced: Bool,
 ) {
-  var drawing = List<Text>(), strip = List<Text>(), true_depths = List<Int>(), beds = 0
+  var strips = Strips {}, true_depths = List<Int>(), beds = 0
   var stretches = [Stretch { ..first, feature: :bed }] + rest
 
   // Blank rows are only a gap if something is drawn below them.
   if rest.last()?.feature is some(:uncored) { stretches.push(copy stretches[0]) }
   for stretch in stretches {
     if stretch.feature is :bed or stretch.has_note {
-      if is_spaced and not strip.is_empty() { strip.push("") }
-      strip.grow_to(max(drawing.size, strip.size), "")
-      strip.push("* Text")
-      strip.grow_by(stretch.description_lines - 1, "more")
-      true_depths.push(drawing.size * 1000)
+      if is_spaced and not strips.text.is_empty() { strips.text.push("") }
+      strips.describe("* Text", stretch.description_lines)
+      true_depths.push(strips.drawing.size * 1000)
     }
 
     if stretch.feature is :bed { beds += 1 }
-    rock = "R{beds}".pad_end(4)
-    drawing.grow_by(stretch.thickness, match stretch.feature {
-      :bed => "{rock}|         |       "
-      :joint => "{rock}|    /    |       "
-      :lost_core => "    |         |   X   "
-      :uncored => "    |         |       "
-    })
+    match stretch.feature {
+      :bed => strips.draw("R{beds}", stretch.thickness)
+      :joint => strips.draw("R{beds}", stretch.thickness, fracture: "/")
+      :lost_core => strips.draw("", stretch.thickness, missing: "X")
+      :uncored => strips.draw("", stretch.thickness)
+    }
   }
 
-  log = read_strips(drawing, strip, page_rows)
+  log = strips.read(page_rows)
 
   // Text that runs on over skipped depth is split off and marked, as it may be from a lost page.
   starred = log.links.filter(link => link.description.text.starts_with("Text"))
@@ -539,21 +481,21 @@ test "a bed's description on another layer is marked, whatever depth its run ope
   opening_lines: Few,
   page_rows: Few,
 ) {
-  var drawing: List<Text> = ["Top |         |       ", "Top |    /    |       "]
-  var strip: List<Text> = ["* Top", "* Note"]
-  strip.grow_by(opening_lines - 1, "more")
-  strip.push("* Joint")
+  var strips = Strips {}
+  strips.describe("* Top")
+  strips.draw("Top")
+  strips.describe("* Note", opening_lines)
+  strips.describe("* Joint")
+  strips.draw("Top", fracture: "/")
   for number, (thickness, description_lines) in beds.first_items(4) {
     // The text above runs on as far as this bed, so that there's no room to end the run.
-    strip.grow_to(max(drawing.size, strip.size), "more")
-    strip.push("* R{number}")
-    strip.grow_by(description_lines - 1, "more")
-    drawing.grow_by(thickness, "R{number}  |         |       ")
+    strips.describe("* R{number}", description_lines, filler: "more")
+    strips.draw("R{number}", thickness)
   }
 
-  for depth in 0..drawing.size {
-    strip[1] = "* @{depth} Note"
-    log = read_strips(drawing, strip, page_rows)
+  for depth in 0..strips.drawing.size {
+    strips.text[1] = "* @{depth} Note"
+    log = strips.read(page_rows)
     for link in log.links[3..] {
       (rock, _) = link.description.text.cut(' ')
       expect link.is_doubtful or log.intervals[link.interval].material == :rock(rock)
@@ -566,12 +508,12 @@ type Entry = nothing | words | star | star_and_depth
 
 // Adds a note on each row in turn below all the text, and expects the rest to keep their marks.
 fn expect_notes_keep_marks(rows: [(Band, Entry)], page_rows: Few) {
-  var drawing: List<Text> = ["Top |         |       "], strip: List<Text> = ["* Top"], rock = "Top"
+  var strips = Strips { text: ["* Top"] }, rock = "Top"
+  strips.draw(rock)
   for (band, entry) in rows {
-    if band is :new_rock { rock = "R{drawing.size}" }
-    missing = if band is :lost_core { "X" } else { " " }
-    drawing.push("{rock.pad_end(4)}|         |   {missing}   ")
-    strip.push(match entry {
+    if band is :new_rock { rock = "R{strips.drawing.size}" }
+    strips.draw(rock, missing: if band is :lost_core { "X" } else { " " })
+    strips.text.push(match entry {
       :nothing => ""
       :words => "more"
       :star => "* Text"
@@ -579,17 +521,18 @@ fn expect_notes_keep_marks(rows: [(Band, Entry)], page_rows: Few) {
     })
   }
 
-  drawing.grow_by(3, "{rock.pad_end(4)}|         |       ")
-  before = read_strips(drawing, strip, page_rows).links
-  last = strip.find_last_where(text => not text.is_empty()) else panic("the top has text")
-  for row in last + 1..drawing.size {
-    var notes = List.filled_by(drawing.size, depth => "* @{depth} Note")
+  strips.draw(rock, 3)
+  before = strips.read(page_rows).links
+  last = strips.text.find_last_where(text => not text.is_empty()) else panic("the top has text")
+  height = strips.drawing.size
+  for row in last + 1..height {
+    var notes = List.filled_by(height, depth => "* @{depth} Note")
     if row > last + 2 { notes.append(["* Note", "Note"]) }
     for note in notes {
-      var noted = strip
-      noted.grow_to(drawing.size, "")
-      noted[row] = note
-      after = read_strips(drawing, noted, page_rows).links
+      var noted = copy strips
+      noted.text.grow_to(height, "")
+      noted.text[row] = note
+      after = noted.read(page_rows).links
       expect after.size == before.size + 1 and after[..before.size] == before
     }
   }
@@ -620,16 +563,15 @@ test "a note with a depth, anywhere in a spill, puts nothing in doubt" (
   beds: List<(Few, Few, Bool)>,
   page_rows: Few,
 ) {
-  var drawing: List<Text> = ["Top |         |       "], strip: List<Text> = ["* Top"]
+  var strips = Strips { text: ["* Top"] }
+  strips.draw("Top")
   for number, (thickness, description_lines, has_note) in beds.first_items(8) {
-    if has_note { strip.push("* @0 Note") }
-    strip.grow_to(max(drawing.size, strip.size), "")
-    strip.push("* R{number}")
-    strip.grow_by(description_lines - 1, "more")
-    drawing.grow_by(thickness, "R{number}  |         |       ")
+    if has_note { strips.text.push("* @0 Note") }
+    strips.describe("* R{number}", description_lines)
+    strips.draw("R{number}", thickness)
   }
 
-  log = read_strips(drawing, strip, page_rows)
+  log = strips.read(page_rows)
   for link in log.links {
     (word, _) = link.description.text.cut(' ')
     rock = if word == "Note" { "Top" } else { word }
