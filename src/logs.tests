@@ -396,7 +396,11 @@ test "no layer above a lost page takes another's description without a mark" (
 // A spill can only be seen to reach a page's second row if the page has one.
 type Several = Few where it >= 2
 
-test "nor does any layer below one" (beds: List<(Few, Few)>, page_rows: Several, is_spaced: Bool) {
+test "with no lost core, no layer below a lost page takes another's description without a mark" (
+  beds: List<(Few, Few)>,
+  page_rows: Several,
+  is_spaced: Bool,
+) {
   unbroken = beds.first_items(7).map(((thickness, description_lines)) => {
     Bed { thickness, description_lines, has_gap_below: false }
   })
@@ -405,7 +409,7 @@ test "nor does any layer below one" (beds: List<(Few, Few)>, page_rows: Several,
 }
 
 // Random logs would only sample these. There's room below the first bed's description.
-test "whatever two beds spill from the lost page" {
+test "whatever two beds spill from a lost page, no wrong link goes unmarked" {
   page_rows: Few = each(2, 3)
   is_spaced = each(false, true)
   thick = Bed { thickness: page_rows + 1, description_lines: 1, has_gap_below: false }
@@ -546,7 +550,7 @@ test "a note below all other text, with a depth or with room, changes no link an
 }
 
 // Random logs would only sample these.
-test "nor does one below any three thin layers" {
+test "a note below any three thin layers changes no link and no mark" {
   first = each(Entry.all)
   for second in Entry.all {
     for third in Entry.all {
@@ -677,7 +681,7 @@ test "only a starred description crosses empty rows, and what's split off is mar
 }
 
 // Random logs would only sample these.
-test "two texts are joined or split by that rule, whatever two rows and page breaks lie between" {
+test "two texts are joined or split as the model says, whatever two rows and breaks lie between" {
   upper: Stroke = each(:words, :star)
   lower: Stroke = each(:words, :star, :spilled_words)
   for second in Stroke.all {

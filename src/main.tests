@@ -591,7 +591,7 @@ test "a description that may be from a lost page is in doubt, if its run has one
   expect_report(log, report, [7, 8])
 }
 
-test "but not if none is spare, or its run starts below the page's second drawn row"
+test "a run after skipped depth is unmarked with none to spare, or from below the second drawn row"
     with scenarios {
   log = """
     Depth | Rock | Fractures | Missing | Description
@@ -989,7 +989,8 @@ test "--order with --length is a bad option" with scenarios {
   })
 }
 
-test "a repeat is skipped only with the option, and its label still counts" with scenarios {
+test "a repeat is skipped only with the option, and its label counts if its page has no other"
+    with scenarios {
   log = """
     Key: Sandstone = ::::
     Key: Shale = ----
@@ -1370,7 +1371,7 @@ test "a repeat is refused if skipping it would lose a fracture or some text" wit
   )
 }
 
-test "so is one with a star that would begin a description" with scenarios {
+test "a repeat is refused if it adds a star that would begin a description" with scenarios {
   log = log_with_repeat("SST |         |       |", "SST |         |       |*")
   expect_refusal(
     log,

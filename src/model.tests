@@ -284,7 +284,11 @@ fn report_of(pages: [Drawing], length: Int, kerf: Int, repeats: logs.Repeats = :
 }
 
 // Without the simulated machine, there's time for many more logs.
-test "so does the report of many more logs" (sheets: Sheets, size: Small, kerf: Small) {
+test "the report matches the model on many more logs, without the command" (
+  sheets: Sheets,
+  size: Small,
+  kerf: Small,
+) {
   pages = draw(sheets)
   expect_model_agrees(pages, size + 1, kerf, report_of(pages, size + 1, kerf))
 }
@@ -577,7 +581,7 @@ type Bed = Mark where it is :sand | :other_sand | :shale | :broken_sand
 type Beds = List<(Bed, Small)> where 3 <= it.size <= 10
 
 // Many random logs are refused, or have too little sound rock for requests to compete over.
-test "so do those of an order from thicker beds" (beds: Beds, wishes: Wishes, kerf: Small) {
+test "an order's tables match the model on thicker beds" (beds: Beds, wishes: Wishes, kerf: Small) {
   for height in [RowHeight.one, :thirds] {
     sheets = beds.map(((bed, extra)) => {
       marks = List<Mark>.filled(extra + 1, bed)

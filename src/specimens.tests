@@ -24,7 +24,7 @@ test "a millimeter that a fractured row only partly covers is ruled out" {
   expect tops(sketch("aAa", 1000, 3), 334).is_empty()
 }
 
-test "so is a millimeter that's partly outside the log" {
+test "a millimeter that's partly outside the log is ruled out" {
   expect tops(sketch(" a", 1000, 3), 332) == [334]
   expect tops(sketch(" a", 1000, 3), 333).is_empty()
 }
