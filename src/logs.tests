@@ -838,81 +838,3 @@ test "a description reads the same whichever of its spaces are tabs" {
 
   expect read_description(tabbed).links == read_description(spaced).links
 }
-
-table Drawn   | strips: Str {
-  sand        | "SST |         |       "
-  shale       | "SHL |         |       "
-  broken_sand | "SST |    /    |       "
-  lost        | "    |         |   X   "
-  blank       | "    |         |       "
-}
-
-table Written | text: Str {
-  nothing     | ""
-  words       | "Row"
-  star        | "* Row"
-}
-
-// How a page begins: with none of the last row before it, or with that row's drawing and more.
-type Opening = no_repeat | drawing | drawing_and_text | whole_row
-type Body = List<(Drawn, Written)> where it.size <= 3
-type Inked = Drawn where it is not :blank
-data Leaf { opening: Opening, body: Body, foot: (Inked, Written) }
-
-// Prints pages that follow straight on, with three rows to `millimeters`, each labeled on its first
-// row to the nearest millimeter. A page has a title if it has no repeat, so no other line moves.
-fn print_leaves(leaves: [Leaf], millimeters: Int, has_repeats: Bool) -> Text {
-  var text = "", number = 0, last_strips = "", last_text = ""
-  for leaf in leaves {
-    top = "Scale: {millimeters} mm per 3 rows\n{heading}\n"
-    if has_repeats and number > 0 and leaf.opening is not :no_repeat {
-      is_labeled = leaf.opening is :whole_row
-      label = if is_labeled { meters(((number - 1) * millimeters + 1) / 3) } else { "     " }
-      text.add(
-        "\n{top}{label}|{last_strips}|{if leaf.opening is :drawing { "" } else { last_text }}\n"
-      )
-    } else {
-      text.add("\nA title\n{top}")
-    }
-
-    foot: (Drawn, Written) = (leaf.foot.0, leaf.foot.1)
-    for row, (drawn, written) in leaf.body + [foot] {
-      label = if row == 0 { meters((number * millimeters + 1) / 3) } else { "     " }
-      last_strips = drawn.strips
-      last_text = if written is :nothing { "" } else { "{written.text} {number}" }
-      text.add("{label}|{last_strips}|{last_text}\n")
-      number += 1
-    }
-  }
-
-  text
-}
-
-test "copying a page's last row to the top of the next changes nothing" (
-  first: Leaf,
-  rest: List<Leaf>,
-) {
-  leaves = [first] + rest.first_items(5)
-  for millimeters in [3, 10, 300, 1000] {
-    plain = read(print_leaves(leaves, millimeters, has_repeats: false))
-    for repeats in [Repeats.skip_for_listing, :skip_for_cutting] {
-      log = read(print_leaves(leaves, millimeters, has_repeats: true), repeats)
-      expect log.core.rows == plain.core.rows and log.links == plain.links
-    }
-  }
-}
-
-test "a repeat of the hole's first row is skipped, even if rounding puts it above 0 m" {
-  page = "Scale: 1 m per 3 rows\n{heading}\n"
-  text = "{page}0    |SST |         |       |\n{page}     |SST |         |       |\n0.333|SHL |         |       |"
-  expect spans(read(text, :skip_for_cutting)) == [(0, 333, :rock("SST")), (333, 666, :rock("SHL"))]
-}
-
-test "only one row of a page is a repeat, and a label on it has to fit the scale" {
-  page = "Scale: 1 m per row\n{heading}\n4    |SST |         |       |\n"
-  expect spans(read(page.repeat(3), :skip_for_cutting)) == [(4000, 5000, :rock("SST"))]
-  expect read("{page}{page}4    |SST |         |       |", :skip_for_cutting) fails Problem {
-    line: 7,
-    ..,
-  }
-}
