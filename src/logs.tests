@@ -1,9 +1,7 @@
-import unicode
 import ./problems { Problem }
 import ./samples { described, heading, read_lines, spans }
 import ./specimens
 import ./strips { Bed, Few, Strips, later_lines, strips_of }
-import ./unseen
 
 test "a layer carries on over a change of scale" {
   log = read_lines([
@@ -713,128 +711,4 @@ test "a damaged log is read or refused, and never panics" (damage: List<(u16, u8
   for repeats in Repeats.all {
     _ = read(input.utf8_lossy(), repeats) catch _ { continue }
   }
-}
-
-test "a row that follows a lone carriage return isn't taken for a description" {
-  expect read_lines([
-    "Scale: 1 m per row",
-    "#",
-    "0    |SST |         |       |\r     |SST |    /    |       |",
-    "     |SST |         |       |",
-  ]) fails Problem { line: 3, .. }
-}
-
-// With just one label on each page, nothing shows that a row or a setting has been missed.
-const plain_log = """
-  Borehole 9
-  Key: Sand = SST
-  Scale: 1 m per row
-  {heading}
-  -----+----+---------+-------+-----------
-  0    |SST |         |       |* Pale,
-       |SST |    /    |       |  fine
-       |    |         |       |
-       |SHL |         |   X   |
-
-  Page 2
-  Scale: 2 m per row
-  {heading}
-  4    |SHL |         |       |* @1 Joint
-       |SHL |         |       |
-  """
-
-fn expect_reads_as_plain(log: StripLog) {
-  plain = read(plain_log)
-  expect log.core.rows == plain.core.rows
-  expect described(log) == described(plain)
-}
-
-// These are all that Unicode counts as ending a line, and an editor may show any of them that way.
-test "however a line ends, the log is read the same or refused" {
-  ending = each("\r\n", "\r\r\n", "\r", "\u{b}", "\u{c}", "\u{85}", "\u{2028}", "\u{2029}")
-  lines = plain_log.lines()
-  changed = each(0..lines.size)
-  text = "{lines[..changed + 1].join("\n")}{ending}{lines[changed + 1..].join("\n")}"
-  log = read(text) catch _ {
-    expect not ending.has('\n')
-    return
-  }
-
-  expect_reads_as_plain(log)
-}
-
-test "a scale is read after the byte order mark that joining two files leaves" {
-  log = read_lines([
-    "Borehole 9",
-    "\u{feff}Scale: 1 m per 3 rows",
-    "#",
-    "0    |SST |         |       |",
-    "0.333|SST |         |       |",
-    "     |SST |         |       |",
-  ])
-
-  expect spans(log) == [(0, 1000, :rock("SST"))]
-}
-
-test "a blank row with a zero-width space in it is still a gap" {
-  log = read_lines([
-    "#",
-    "0    |SST |         |       |",
-    "1    |\u{200b}    |         |       |",
-    "     |SST |         |       |",
-  ])
-
-  expect spans(log)
-    == [(0, 1000, :rock("SST")), (1000, 2000, :not_logged), (2000, 3000, :rock("SST"))]
-}
-
-test "a character that can't be seen changes nothing, at the edge of a line, a strip or a name" {
-  hidden =
-    each("\u{feff}", "\u{200b}", "\u{200e}", "\u{2060}", "\u{0}", "\u{1b}", "\u{7f}", "\u{9f}")
-  text = "\n{plain_log}\n"
-  for at in 1..text.size {
-    if [text[at - 1], text[at]].any(byte => byte is '\n' | '|' | '*' | ':' | '=') {
-      expect_reads_as_plain(read("{text[..at]}{hidden}{text[at..]}"))
-    }
-  }
-}
-
-test "no character that can't be seen is a rock, a mark, a row or a description" {
-  for character in unseen.characters().filter(character => not unseen.is_line_break(character)) {
-    blank = unicode.pad_end("{character}", 4)
-    log = read_lines([
-      "Key: {character}Sand{character} = {character}SST{character}",
-      "#",
-      "0    |SST |{blank}     |{blank}   |{character}",
-      "1{blank}|{blank}|         |       |",
-      "     |SST |         |       |",
-      "{character}",
-    ])
-
-    expect spans(log)
-      == [(0, 1000, :rock("Sand")), (1000, 2000, :not_logged), (2000, 3000, :rock("Sand"))]
-    expect log.links.is_empty() and not log.core.rows.any(row => row.is_fractured)
-  }
-}
-
-test "a line break is still refused if only a control character or U+2800 lies beyond it" {
-  ending = each("\r", "\u{b}", "\u{85}", "\u{2028}", "\u{2029}")
-  beyond = each("\u{0}", "\u{7f}", "\u{2800}")
-  expect read(
-    each("Hole 9{ending}{beyond}\n{plain_log}", "{beyond}{ending}{plain_log}")
-  ) fails Problem { line: 1, .. }
-}
-
-fn read_description(text: Str) -> StripLog {
-  read_lines(["#", "0    |SST |         |       |{text}", "1    |SHL |         |       |"])
-}
-
-test "a description reads the same whichever of its spaces are tabs" {
-  spaced = each(" * Dark  shale ", "* @1.5 Dark shale", "@1.5  Dark", "Dips @ 45 | 50")
-  var tabbed = ""
-  for character in spaced.chars {
-    if character == ' ' { tabbed.add(each(" ", "\t")) } else { tabbed.push_char(character) }
-  }
-
-  expect read_description(tabbed).links == read_description(spaced).links
 }

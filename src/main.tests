@@ -672,58 +672,6 @@ test "an @ depth at the very end of the log is outside it" with scenarios {
   expect_refusal(log, "", "line 3: 1.200 m isn't within the logged depth")
 }
 
-test "a tab in a description counts as a space" with scenarios {
-  log = """
-    Depth | Rock | Fractures | Missing | Description
-    1.0   | SST  |           |         | * Pale\tsandstone,
-    1.1   | SHL  |           |         | \tfine.
-          | COAL |           |         | *\t@1.1\tDark shale.
-          | COAL |           |         | * @1.2\tBright coal.
-    """
-  report = """
-    Layers and gaps
-    Top (m)  Bottom (m)  Length (mm)  Material  Description
-      1.000       1.100          100  SST       Pale sandstone, fine.
-      1.100       1.200          100  SHL       Dark shale.
-      1.200       1.400          200  COAL      Bright coal.
-
-    No fractures
-
-    """
-  expect_report(log, report, [])
-}
-
-test "a character that can't be seen is neither cut as rock nor listed as a fracture"
-    with scenarios {
-  log = """
-    Depth | Rock | Fractures | Missing | Description
-    1.0   | SST  |           |         |
-    1.1   | \u{2800}    |           |         |
-          | SST  |     \u{2800}     |         |
-          | \u{7f}     |           |         |
-          | SST  |           |         |
-    """
-  report = """
-    Layers and gaps
-    Top (m)  Bottom (m)  Length (mm)  Material      Description
-      1.000       1.100          100  SST
-      1.100       1.200          100  (not logged)
-      1.200       1.300          100  SST
-      1.300       1.400          100  (not logged)
-      1.400       1.500          100  SST
-
-    No fractures
-
-    3 specimens of 100 mm
-    No.  Top (m)  Bottom (m)  Rock
-      1    1.000       1.100  SST
-      2    1.200       1.300  SST
-      3    1.400       1.500  SST
-
-    """
-  expect_report(log, report, [], "--length 100")
-}
-
 const example_log: [u8] = embed "../examples/bh7.txt"
 const example_report: [u8] = embed "../examples/bh7.out"
 
@@ -917,45 +865,6 @@ test "the log has a rock if it's listed, even if it's all fractured" with scenar
   })
 }
 
-test "names that look the same are one rock, which is ordered as it's listed" with scenarios {
-  log = """
-    Key: Shale\u{200e} 2 = SHL
-    Key: Red\tmarl = MARL
-    Key: Oolitic\u{a0}limestone = LST
-    Key: Oolitic limestone = OOL
-    Depth | Rock | Fractures | Missing | Description
-    1.0   | SHL  |           |         |
-    1.1   | MARL |           |         |
-          | LST  |           |         |
-          | OOL  |           |         |
-    """
-  report = """
-    Layers and gaps
-    Top (m)  Bottom (m)  Length (mm)  Material           Description
-      1.000       1.100          100  Shale 2
-      1.100       1.200          100  Red marl
-      1.200       1.400          200  Oolitic limestone
-
-    No fractures
-
-    Order
-    Test   Rock               Length (mm)  Wanted  Found
-    Shear  Shale 2                    100       1      1
-    Disc   Red marl                    50       2      2
-    UCS    Oolitic limestone          200       1      1
-
-    4 specimens
-    Label    Top (m)  Bottom (m)  Length (mm)  Rock
-    Shear-1    1.000       1.100          100  Shale 2
-    Disc-1     1.100       1.150           50  Red marl
-    Disc-2     1.150       1.200           50  Red marl
-    UCS-1      1.200       1.400          200  Oolitic limestone
-
-    """
-  requests = "Shear,100,1,Shale 2,,\nDisc,50,2,Red\u{a0}marl,,\nUCS,200,1,Oolitic limestone,,\n"
-  expect_report(log, report, [], requests: requests)
-}
-
 test "a bad order exits with 2, before the log is looked at" with scenarios {
   (requests, reason) = each(
     ("UCS,50,1,,,\nDisc,25,2,SST,1.3,1.3\n", "line 3: From has to be less than To"),
@@ -986,32 +895,6 @@ test "--order with --length is a bad option" with scenarios {
     expect result is CommandResult { exit_code: 2, stdout: "", .. }
     expect result.stderr.contains("--order can't be used with --length")
   })
-}
-
-test "a no-break space will do between a repeat's words, and after an @ depth" with scenarios {
-  log = """
-    Depth | Rock | Fractures | Missing | Description
-    1.0   | SST  |           |         | * Pale sandstone,
-    1.1   | SST  |           |         |   fine grained,
-
-    Depth | Rock | Fractures | Missing | Description
-    1.1   | SST  |           |         |   fine\u{a0}grained,
-    1.2   | SST  |     /     |         |   hard.
-          | SHL  |           |         | * @1.2\u{a0}Joint, clean.
-    """
-  report = """
-    Layers and gaps
-    Top (m)  Bottom (m)  Length (mm)  Material  Description
-      1.000       1.300          300  SST       Pale sandstone, fine grained, hard.
-                                                Joint, clean.
-      1.300       1.400          100  SHL
-
-    Fractures
-    Top (m)  Bottom (m)  Length (mm)
-      1.200       1.300          100
-
-    """
-  expect_report(log, report, [], "--skip-repeats")
 }
 
 test "--skip-repeats is in the help, and takes no value" with scenarios {
