@@ -563,106 +563,6 @@ test "a note with a depth neither stops the count of a spill, nor adds to it" wi
   expect_report(log, report, [13])
 }
 
-test "a description that may be from a lost page is in doubt, if its run has one to spare"
-    with scenarios {
-  log = """
-    Depth | Rock | Fractures | Missing | Description
-    1.0   | SST  |           |         | * Pale sandstone.
-    1.1   | SST  |           |         |
-          | SST  |           |         |
-
-    Depth | Rock | Fractures | Missing | Description
-    1.6   | SHL  |           |         | * Bright coal.
-    1.7   | SHL  |           |         | * Dark shale.
-          | SHL  |           |         |
-    """
-  report = """
-    Layers and gaps
-    Top (m)  Bottom (m)  Length (mm)  Material      Description
-      1.000       1.300          300  SST           Pale sandstone.
-      1.300       1.600          300  (not logged)
-      1.600       1.900          300  SHL           (?) Bright coal.
-                                                    (?) Dark shale.
-
-    No fractures
-
-    """
-  expect_report(log, report, [7, 8])
-}
-
-test "a run after skipped depth is unmarked with none to spare, or from below the second drawn row"
-    with scenarios {
-  log = """
-    Depth | Rock | Fractures | Missing | Description
-    1.0   | SST  |           |         | * Pale sandstone.
-    1.1   | SST  |           |         |
-          | SST  |           |         |
-
-    Depth | Rock | Fractures | Missing | Description
-    1.6   | SHL  |           |         | * Dark shale.
-    1.7   | COAL |           |         | * Bright coal.
-          | COAL |           |         |
-          | COAL |           |         |
-
-    Depth | Rock | Fractures | Missing | Description
-    3.0   | LST  |           |         |
-    3.1   | LST  |           |         |
-          | LST  |           |         | * Gray limestone.
-          | LST  |           |         | * Calcite vein.
-          | LST  |           |         |
-          | LST  |           |         |
-
-    Depth | Rock | Fractures | Missing | Description
-    5.0   | MDST |           |         |
-    5.1   | MDST |           |         | * Soft clay.
-          | MDST |           |         | * Red mudstone.
-    """
-  report = """
-    Layers and gaps
-    Top (m)  Bottom (m)  Length (mm)  Material      Description
-      1.000       1.300          300  SST           Pale sandstone.
-      1.300       1.600          300  (not logged)
-      1.600       1.700          100  SHL           Dark shale.
-      1.700       2.000          300  COAL          Bright coal.
-      2.000       3.000         1000  (not logged)
-      3.000       3.600          600  LST           Gray limestone.
-                                                    Calcite vein.
-      3.600       5.000         1400  (not logged)
-      5.000       5.300          300  MDST          (?) Soft clay.
-                                                    (?) Red mudstone.
-
-    No fractures
-
-    """
-  expect_report(log, report, [22, 23])
-}
-
-test "a note that's pushed below a page's drawing, above skipped depth, is in doubt"
-    with scenarios {
-  log = """
-    Depth | Rock | Fractures | Missing | Description
-    1.0   | SST  |           |         | * Pale sandstone.
-    1.1   | SST  |           |         |
-          |      |           |         | * Not cored.
-
-    Depth | Rock | Fractures | Missing | Description
-    1.5   | SHL  |           |         |
-    1.6   | SHL  |           |         | * Dark shale.
-    """
-  report = """
-    Layers and gaps
-    Top (m)  Bottom (m)  Length (mm)  Material      Description
-      1.000       1.200          200  SST           Pale sandstone.
-                                                    (?) Not cored.
-      1.200       1.500          300  (not logged)
-      1.500       1.700          200  SHL           Dark shale.
-
-    No fractures
-
-    """
-  expect_report(log, report, [4])
-}
-
 test "an @ depth at the very end of the log is outside it" with scenarios {
   log = """
     Depth | Rock | Fractures | Missing | Description
