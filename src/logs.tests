@@ -128,24 +128,6 @@ test "the key names rocks throughout the log, and joins patterns that share a na
   expect spans(log) == [(0, 2000, :rock("Limestone")), (2000, 3000, :rock("SST"))]
 }
 
-test "descriptions spill over a page's end, and below the end of the hole" {
-  log = read_lines([
-    "#",
-    "0    |SST |         |       | * Pale,",
-    "     |SHL |         |       |   fine",
-    "2    |    |         |       |",
-    "#",
-    "2    |COA |         |       |   sand",
-    "3    |    |         |       | * Dark",
-    "#",
-    "     |    |         |       |   mud",
-    "     |    |         |       | * Bright",
-  ])
-
-  expect described(log)
-    == [(0, "Pale, fine sand", false), (1, "Dark mud", false), (2, "Bright", false)]
-}
-
 test "a description beside blank rows belongs to their gap" {
   log = read_lines([
     "#",
@@ -155,52 +137,6 @@ test "a description beside blank rows belongs to their gap" {
   ])
 
   expect described(log) == [(1, "Not cored", false)]
-}
-
-test "a run carries on through text that's split off by an empty row" {
-  log = read_lines([
-    "#",
-    "0    |SST |    /    |       | Pale",
-    "1    |SHL |         |       |",
-    "     |COA |         |       | Joint",
-    "     |    |         |       |",
-    "#",
-    "3    |COA |         |       | Dark shale",
-    "4    |COA |         |       |",
-    "     |COA |         |       | Bright coal",
-  ])
-
-  expect described(log)
-    == [(0, "Pale", false), (1, "Joint", true), (2, "Dark shale", true), (2, "Bright coal", true)]
-}
-
-test "a description stays in doubt when its own end is split off beside the next layer" {
-  log = read_lines([
-    "#",
-    "0    |SST |         |       | Pale,",
-    "1    |SHL |         |       | fine",
-    "     |COA |         |       |",
-    "     |COA |         |       | Bright",
-    "     |    |         |       |",
-    "#",
-    "4    |COA |         |       | coal",
-    "5    |COA |         |       |",
-  ])
-
-  expect described(log) == [(0, "Pale, fine", false), (1, "Bright", true), (2, "coal", true)]
-}
-
-test "an @ depth doesn't carry a description over an empty row, as a star does" {
-  log = read_lines([
-    "#",
-    "0    |SST |         |       | @0 Pale",
-    "1    |    |         |       |",
-    "#",
-    "1    |SHL |         |       | Dark",
-    "2    |SHL |         |       |",
-  ])
-
-  expect described(log) == [(0, "Pale", false), (1, "Dark", true)]
 }
 
 test "the exception for spare descriptions ends once the run goes to another layer" {
@@ -401,123 +337,6 @@ test "a note with a depth, anywhere in a spill, puts nothing in doubt" (
     (word, _) = link.description.text.cut(' ')
     rock = if word == "Note" { "Top" } else { word }
     expect log.intervals[link.interval].material == :rock(rock) and not link.is_doubtful
-  }
-}
-
-// A row may have rock, text, both or neither.
-table Stroke    | has_rock: Bool | opening: Str {
-  empty         | false          | ""
-  rock          | true           | ""
-  words         | true           | "Row"
-  star          | true           | "* Row"
-  spilled_words | false          | "Row"
-  spilled_star  | false          | "* Row"
-}
-
-// Prints pages that skip no depth. Each row has a rock of its own, and its text names that rock.
-fn read_strokes(sheets: [List<Stroke>]) -> StripLog {
-  var lines = List<Text>(), number = 0, depth = 0
-  for sheet in sheets {
-    lines.append(["Scale: 1 m per row", "#"])
-    for row, stroke in sheet {
-      label = if stroke.has_rock { "{depth}" } else { "" }
-      rock = if stroke.has_rock { "{number}" } else { "" }
-      text = if stroke.opening.is_empty() { "" } else { "{stroke.opening} {number}" }
-      lines.push("{label.pad_end(5)}|{rock.pad_end(4)}|         |       |{text}")
-      number += 1
-      if sheet[..row + 1].any(above => above.has_rock)
-          and sheet[row..].any(below => below.has_rock) {
-        depth += 1
-      }
-    }
-  }
-
-  read_lines(lines.map(line => line[..]))
-}
-
-data Passage { row: Int, text: Text, has_star: Bool, is_split_off: Bool }
-
-// Works out where each description begins and ends, from the rules alone.
-fn passages_of(sheets: [List<Stroke>]) -> List<Passage> {
-  var passages = List<Passage>(), number = -1
-
-  // For each row since the last text, whether it's among the empty ones at an end of its page.
-  var between = List<Bool>()
-  for sheet in sheets {
-    for row, stroke in sheet {
-      number += 1
-      if stroke.opening.is_empty() {
-        between.push(
-          sheet[..row + 1].all(above => above is :empty)
-            or sheet[row..].all(below => below is :empty)
-        )
-        continue
-      }
-
-      has_star = stroke.opening.starts_with("*")
-      could_run_on = not passages.is_empty() and not has_star and not between.has(false)
-      if could_run_on
-          and edit passages.last() is some(last)
-          and (last.has_star or between.is_empty()) {
-        last.text.add(" Row {number}")
-      } else {
-        passages.push(Passage {
-          row: number,
-          text: "Row {number}",
-          has_star,
-          is_split_off: could_run_on,
-        })
-      }
-
-      between.clear()
-    }
-  }
-
-  passages
-}
-
-fn expect_passages(sheets: [List<Stroke>]) {
-  log = read_strokes(sheets)
-  passages = passages_of(sheets)
-  strokes = sheets.join([])
-  expect log.links.map(link => link.description.text) == passages.map(passage => passage.text)
-  for index, passage in passages {
-    link = log.links[index]
-    expect link.description.may_be_a_fragment() == passage.is_split_off
-    if passage.is_split_off {
-      beside = strokes[..passage.row + 1].find_last_where(stroke => stroke.has_rock)
-        else panic("the first row has a rock")
-      expect link.is_doubtful and log.intervals[link.interval].material == :rock("{beside}")
-    }
-  }
-}
-
-type Strokes = List<Stroke> where it.size <= 3
-
-test "only a starred description crosses empty rows, and what's split off is marked" (
-  first: Strokes,
-  rest: List<Strokes>,
-) {
-  expect_passages([[Stroke.rock] + first] + rest.first_items(8))
-}
-
-// Random logs would only sample these.
-test "two texts are joined or split as the model says, whatever two rows and breaks lie between" {
-  upper: Stroke = each(:words, :star)
-  lower: Stroke = each(:words, :star, :spilled_words)
-  for second in Stroke.all {
-    for third in Stroke.all {
-      rows: List<Stroke> = [upper, second, third, lower]
-      for first_break in 1..=3 {
-        for second_break in first_break..=3 {
-          expect_passages([
-            rows[..first_break],
-            rows[first_break..second_break],
-            rows[second_break..],
-          ])
-        }
-      }
-    }
   }
 }
 

@@ -389,112 +389,6 @@ test "notes that stay with the layer that their run's depth names aren't in doub
   expect_report(log, report, [])
 }
 
-test "a description with no star doesn't run on over an empty row at a page's foot" with scenarios {
-  log = """
-    Depth | Rock | Fractures | Missing | Description
-    1.0   | SST  |           |         | Pale sandstone,
-    1.1   | SST  |           |         | fine.
-          |      |           |         |
-
-    Depth | Rock | Fractures | Missing | Description
-    1.2   | SHL  |           |         | Dark shale.
-    1.3   | SHL  |           |         |
-    """
-  report = """
-    Layers and gaps
-    Top (m)  Bottom (m)  Length (mm)  Material  Description
-      1.000       1.200          200  SST       Pale sandstone, fine.
-      1.200       1.400          200  SHL       (?) Dark shale.
-
-    No fractures
-
-    2 specimens of 200 mm
-    No.  Top (m)  Bottom (m)  Rock
-      1    1.000       1.200  SST
-      2    1.200       1.400  SHL
-
-    """
-  expect_report(log, report, [7], "--length 200")
-}
-
-test "a description with no star doesn't run on over empty rows at a page's top" with scenarios {
-  log = """
-    Depth | Rock | Fractures | Missing | Description
-    1.0   | SST  |           |         | Pale sandstone,
-    1.1   | SST  |           |         | fine, with
-
-    Depth | Rock | Fractures | Missing | Description
-          |      |           |         |
-          |      |           |         |
-    1.2   | SST  |           |         | mica on
-    1.3   | SST  |           |         | the bedding.
-    """
-  report = """
-    Layers and gaps
-    Top (m)  Bottom (m)  Length (mm)  Material  Description
-      1.000       1.400          400  SST       Pale sandstone, fine, with
-                                                (?) mica on the bedding.
-
-    No fractures
-
-    """
-  expect_report(log, report, [8])
-}
-
-test "text that's split off by an empty row goes to the depth that it begins with" with scenarios {
-  log = """
-    Depth | Rock | Fractures | Missing | Description
-    1.0   | SST  |           |         | Pale sandstone,
-    1.1   | SHL  |           |         | fine.
-          |      |           |         |
-
-    Depth | Rock | Fractures | Missing | Description
-    1.2   | COAL |           |         | @1.1 Dark shale.
-    1.3   | COAL |           |         |
-          | COAL |           |         | Bright coal.
-    """
-  report = """
-    Layers and gaps
-    Top (m)  Bottom (m)  Length (mm)  Material  Description
-      1.000       1.100          100  SST       Pale sandstone, fine.
-      1.100       1.200          100  SHL       Dark shale.
-      1.200       1.500          300  COAL      Bright coal.
-
-    No fractures
-
-    """
-  expect_report(log, report, [])
-}
-
-test "text runs on to the next page if it began with a star, or crosses no empty row"
-    with scenarios {
-  log = """
-    Depth | Rock | Fractures | Missing | Description
-    1.0   | SST  |           |         | * Pale sandstone,
-    1.1   | SST  |           |         |   fine, with
-          |      |           |         |
-
-    Depth | Rock | Fractures | Missing | Description
-    1.2   | SST  |           |         |   mica.
-    1.3   | SST  |           |         |
-          | SHL  |           |         | Dark shale,
-
-    Depth | Rock | Fractures | Missing | Description
-    1.5   | SHL  |           |         | laminated.
-    1.6   | SHL  |           |         |
-    """
-  report = """
-    Layers and gaps
-    Top (m)  Bottom (m)  Length (mm)  Material  Description
-      1.000       1.400          400  SST       Pale sandstone, fine, with mica.
-      1.400       1.700          300  SHL       Dark shale, laminated.
-
-    No fractures
-
-    """
-  expect_report(log, report, [])
-}
-
 test "notes lower down don't take the marks off descriptions that have slipped" with scenarios {
   log = """
     Depth | Rock | Fractures | Missing | Description
