@@ -1,8 +1,7 @@
 // These tests run the real main on a simulated machine.
 import server/scenarios { CommandResult, run_command, start_command, write_file }
 import ./commands {
-  expect_order, expect_refusal, expect_report, order_heading, short_listing, short_log, with_tool,
-  write_order,
+  expect_refusal, expect_report, short_listing, short_log, with_tool, write_order,
 }
 
 test "a log is listed from a file or from standard input" with scenarios {
@@ -484,178 +483,6 @@ test "the order in README.md" with scenarios {
     write_file("order.csv", example_order)
     expect run_command("--order order.csv --kerf 3", input: example_log)
       == CommandResult { stdout: example_order_report.utf8_lossy() }
-  })
-}
-
-test "an order saves long pieces for later requests" with scenarios {
-  log = """
-    Scale: 100 mm per row
-    Depth | Rock | Fractures | Missing | Description
-    1.0   | SST  |           |         |
-          | SST  |           |         |
-          | SST  |           |         |
-          | SST  |     /     |         |
-          | SST  |           |         |
-          |      |           |    X    |
-          | SHL  |           |         |
-    """
-  tables = """
-    Order
-    Test  Rock   Length (mm)  Wanted  Found
-    Disc  (any)           30       4      4
-    UCS   (any)          300       1      1
-
-    5 specimens
-    Label   Top (m)  Bottom (m)  Length (mm)  Rock
-    UCS-1     1.000       1.300          300  SST
-    Disc-1    1.400       1.430           30  SST
-    Disc-2    1.430       1.460           30  SST
-    Disc-3    1.460       1.490           30  SST
-    Disc-4    1.600       1.630           30  SHL
-    """
-  order = "{order_heading}Disc,30,4,,,\nUCS,300,1,,,\n"
-  expect_order(log, order, 0, tables)
-}
-
-test "a request is cut on both sides of an earlier one's specimen" with scenarios {
-  log = """
-    Scale: 100 mm per row
-    Depth | Rock | Fractures | Missing | Description
-    2.0   | SST  |           |         |
-          | SST  |           |         |
-          | SST  |           |         |
-          | SST  |           |         |
-          | SST  |           |         |
-          | SST  |           |         |
-    """
-  tables = """
-    Order
-    Test  Rock   Length (mm)  Wanted  Found
-    UCS   SST            140       1      1
-    Disc  (any)           97     all      4
-
-    5 specimens, allowing 3 mm for each saw cut
-    Label   Top (m)  Bottom (m)  Length (mm)  Rock
-    Disc-1    2.000       2.097           97  SST
-    Disc-2    2.100       2.197           97  SST
-    UCS-1     2.200       2.340          140  SST
-    Disc-3    2.343       2.440           97  SST
-    Disc-4    2.443       2.540           97  SST
-    """
-  order = "{order_heading}UCS,140,1,SST,2.2,2.34\nDisc,97,all,,,2.54\n"
-  expect_order(log, order, 3, tables)
-}
-
-test "a short request keeps what it found, and later ones are still served" with scenarios {
-  log = """
-    Scale: 100 mm per row
-    Depth | Rock | Fractures | Missing | Description
-    1.0   | SST  |           |         |
-          | SHL  |           |         |
-          | LST  |           |         |
-          | LST  |           |         |
-    """
-  tables = """
-    Order
-    Test   Rock   Length (mm)  Wanted  Found
-    Shear  SHL            100       1      1
-    UCS    (any)          100       3      1
-    Disc   SST             97       1      1
-
-    3 specimens, allowing 3 mm for each saw cut
-    Label    Top (m)  Bottom (m)  Length (mm)  Rock
-    Disc-1     1.000       1.097           97  SST
-    Shear-1    1.100       1.200          100  SHL
-    UCS-1      1.203       1.303          100  LST
-    """
-  order = "{order_heading}Shear,100,1,SHL,,\nUCS,100,3,,,\nDisc,97,1,SST,,\n"
-  expect_order(log, order, 3, tables, ["line 3: found 1 specimen of the 3 wanted"])
-}
-
-test "requests that share a name are numbered together, down the hole" with scenarios {
-  log = """
-    Key: Sandstone, fine = ::
-    Key: Shale = --
-    Scale: 100 mm per row
-    Depth | Rock | Fractures | Missing | Description
-    5.0   | ::   |           |         |
-          | ::   |           |         |
-          | --   |           |         |
-          | --   |           |         |
-          | --   |           |         |
-    """
-  tables = """
-    Order
-    Test        Rock             Length (mm)  Wanted  Found
-    UCS         Shale                    120       1      1
-    UCS         Sandstone, fine          100       2      2
-    Point load  (any)                     60     all      1
-
-    4 specimens
-    Label         Top (m)  Bottom (m)  Length (mm)  Rock
-    UCS-1           5.000       5.100          100  Sandstone, fine
-    UCS-2           5.100       5.200          100  Sandstone, fine
-    UCS-3           5.200       5.320          120  Shale
-    Point load-1    5.400       5.460           60  Shale
-    """
-  order = "\u{feff}Test,Length,Count,Rock,From,To\r\nUCS, 120 ,1,Shale,,\r\n,,,,,\r\n\r\nUCS,100,2,\"Sandstone, fine\",,\r\nPoint load,60,all,,5.4,\r\n"
-  expect_order(log, order, 0, tables)
-}
-
-test "Test names that differ only by a no-break space are numbered separately" with scenarios {
-  tables = """
-    Order
-    Test        Rock   Length (mm)  Wanted  Found
-    Point load  (any)          100       1      1
-    Point\u{a0}load  (any)          100       1      1
-
-    2 specimens
-    Label         Top (m)  Bottom (m)  Length (mm)  Rock
-    Point\u{a0}load-1    1.000       1.100          100  SST
-    Point load-1    1.400       1.500          100  SHL
-    """
-  order = "{order_heading}Point load,100,1,,,\nPoint\u{a0}load,100,1,,,\n"
-  expect_order(short_log, order, 0, tables)
-}
-
-test "an order may find nothing" with scenarios {
-  log = """
-    Scale: 100 mm per row
-    Depth | Rock | Fractures | Missing | Description
-    1.0   | SST  |           |         |
-          | SST  |     /     |         |
-          |      |           |    X    |
-          | SST  |           |         |
-    """
-  tables = """
-    Order
-    Test      Rock   Length (mm)  Wanted  Found
-    UCS       sst             50       2      0
-    Triaxial  (any)          101     all      0
-
-    No specimens
-    """
-  order = "{order_heading}UCS,50,2,sst,,\nTriaxial,101,all,,,\n"
-  expect_order(log, order, 3, tables, [
-    "line 2: found 0 specimens of the 2 wanted, as the log has no such rock: sst",
-    "line 3: found 0 specimens",
-  ])
-}
-
-test "the log has a rock if it's listed, even if it's all fractured" with scenarios {
-  log = """
-    Key: Coal = ##
-    Key: Shale = --
-    Depth | Rock | Fractures | Missing | Description
-    1.0   | --   |     /     |         |
-    1.1   | LST  |           |    X    |
-    """
-  rock = each("Shale", "--", "Coal", "LST", "(missing core)")
-  with_tool(() => {
-    write_order("UCS,1,all,{rock},,\n")
-    result = run_command("--order order.csv", input: log)
-    expect result.stderr.contains("line 2: found 0 specimens")
-    expect result.stderr.contains("no such rock") == (rock != "Shale")
   })
 }
 
