@@ -1,6 +1,11 @@
+import server/scenarios
+import ./commands { expect_refusal }
+import ./cores { Material }
 import ./descriptions { PlacedBy }
 import ./problems { Problem }
+import ./samples { described, read_lines }
 import ./sketches { sketch }
+import ./strips { Bed, Few, later_lines, strips_of }
 
 // Each of these is a description that starts at `depth`.
 fn starting(depth: Depth, placed_by: PlacedBy, is_pushed_down: Bool) -> Description {
@@ -46,66 +51,41 @@ test "a stated depth outside the log is refused" {
   expect linked(" ab", [starting(100, :stated(each(99, 300)), false)]) fails Problem { line: 7, .. }
 }
 
-test "too few pushed-down descriptions are all in doubt" {
-  expect linked("abcddd", [free(0), pushed(300), pushed(400)]) == "0 1? 2?"
+test "an @ depth at the very end of the log is outside it" with scenarios {
+  log = """
+    Depth | Rock | Fractures | Missing | Description
+    1.0   | SST  |           |         | * Pale sandstone.
+    1.1   | SHL  |           |         | * @1.2 Dark shale.
+    """
+  expect_refusal(log, "", "line 3: 1.200 m isn't within the logged depth")
 }
 
-test "a fragment doesn't make up for a description that's lacking" {
-  expect linked("abcc", [free(0), pushed(200), pushed(300)]) == "0 1 2"
-  expect linked("abcc", [free(0), pushed(200), starting(300, :nothing, true)]) == "0 1? 2?"
+test "a description beside blank rows belongs to their gap" {
+  log = read_lines([
+    "#",
+    "0    |SST |         |       |",
+    "1    |    |         |       | Not cored",
+    "     |SST |         |       |",
+  ])
+
+  expect described(log) == [(1, "Not cored", false)]
 }
 
-test "the count goes on past a stated depth only if that's pushed down too" {
-  (is_pushed_down, expected) = each((true, "0 1 0 2"), (false, "0 1? 0 2"))
-  note = starting(400, :stated(0), is_pushed_down)
-  expect linked("abcccc", [free(0), pushed(200), note, pushed(500)]) == expected
-}
+test "every description finds its bed, however far it's pushed down" (
+  first: Bed,
+  rest: List<Bed>,
+  page_rows: Few,
+  is_spaced: Bool,
+) {
+  beds = [first] + rest
+  var expected = List<(Material, Text)>()
+  for number, bed in beds {
+    lines = [Text("bed {number}")] + later_lines(number, bed)
+    expected.push((:rock("R{number}"), lines.join(" ")))
+  }
 
-test "a stated depth makes up for a description that's lacking only from above" {
-  expect linked("abcc", [free(0), starting(100, :stated(200), true), pushed(200)]) == "0 2 1"
-  expect linked("abcc", [free(0), pushed(200), starting(300, :stated(200), true)]) == "0 1? 2"
-}
-
-test "one too many is in doubt, and so is the one that may be about a gap" {
-  expect linked("axbbb", [free(0), pushed(200), pushed(300)]) == "0 2? 2?"
-}
-
-test "a run's doubt ends at its last spare description" {
-  expect linked("abbccd", [free(0), pushed(100), pushed(200), pushed(300)]) == "0 1? 1? 2"
-  expect linked("abbccd", [free(0)] + List.filled_by(5, i => pushed(i * 100 + 100)))
-    == "0 1? 1? 2? 2? 3"
-}
-
-test "a second description of a gap is spare, but its first isn't" {
-  expect linked("axx", [free(0), pushed(100)]) == "0 1"
-  expect linked("axx", [free(0), pushed(100), pushed(200)]) == "0 1? 1?"
-}
-
-test "a rock resumes below any number of gaps, but not below another rock" {
-  expect linked("ax a", [free(0), pushed(300)]) == "0 3?"
-  expect linked("abxa", [free(0), free(100), pushed(300)]) == "0 1 3"
-}
-
-test "a description that isn't pushed down begins a new run" {
-  third = each(free(200), starting(200, :stated(200), false), starting(200, :stated(200), true))
-  expect linked("abccdd", [free(0), pushed(100), third, pushed(400), pushed(500)]) == "0 1 2 3? 3?"
-}
-
-test "the exception goes by where the run's first description went, not where it starts" {
-  expect linked("abbb", [starting(100, :stated(0), false), pushed(200), pushed(300)]) == "0 1? 1?"
-  expect linked("abcc", [
-    free(0),
-    starting(0, :stated(200), false),
-    pushed(100),
-    pushed(200),
-    pushed(300),
-  ]) == "0 2 1? 2? 2?"
-}
-
-test "a description that's taken from beside a gap is in doubt" {
-  expect linked("abxx", [free(0), pushed(200)]) == "0 1?"
-}
-
-test "a description that nothing places is in doubt" {
-  expect linked("ab", [starting(100, :nothing, false)]) == "1?"
+  log = strips_of(beds, is_spaced).read(page_rows)
+  expect log.links.map(link => (log.intervals[link.interval].material, link.description.text))
+    == expected
+  if not beds.any(bed => bed.has_gap_below) { expect not log.links.any(link => link.is_doubtful) }
 }

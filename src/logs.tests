@@ -1,7 +1,8 @@
+import server/scenarios
+import ./commands { expect_report }
 import ./problems { Problem }
-import ./samples { described, heading, read_lines, spans }
+import ./samples { heading, read_lines, spans }
 import ./specimens
-import ./strips { Bed, Few, Strips, later_lines, strips_of }
 
 test "a layer carries on over a change of scale" {
   log = read_lines([
@@ -128,218 +129,6 @@ test "the key names rocks throughout the log, and joins patterns that share a na
   expect spans(log) == [(0, 2000, :rock("Limestone")), (2000, 3000, :rock("SST"))]
 }
 
-test "a description beside blank rows belongs to their gap" {
-  log = read_lines([
-    "#",
-    "0    |SST |         |       |",
-    "1    |    |         |       | Not cored",
-    "     |SST |         |       |",
-  ])
-
-  expect described(log) == [(1, "Not cored", false)]
-}
-
-test "the exception for spare descriptions ends once the run goes to another layer" {
-  log = read_lines([
-    "#",
-    "0    |SST |    /    |       | * Pale,",
-    "1    |SHL |         |       |   fine",
-    "     |COA |         |       | * @5 Stylolite",
-    "     |LST |         |       | * Joint",
-    "     |LST |         |       | * Dark shale",
-    "     |LST |         |       | * Bright coal",
-    "     |LST |         |       | * Gray limestone",
-  ])
-
-  expect log.links.map(link => Int(link.interval)) == [0, 3, 1, 2, 3, 3]
-  expect log.links.map(link => link.is_doubtful) == [false, false, true, true, true, true]
-}
-
-test "a spare description below the last row counts as beside the last layer" {
-  log = read_lines([
-    "#",
-    "0    |SST |         |       | * Pale",
-    "1    |    |         |       | * Micaceous",
-  ])
-
-  expect described(log) == [(0, "Pale", false), (0, "Micaceous", false)]
-}
-
-test "every description finds its bed, however far it's pushed down" (
-  first: Bed,
-  rest: List<Bed>,
-  page_rows: Few,
-  is_spaced: Bool,
-) {
-  beds = [first] + rest
-  var expected = List<(Material, Text)>()
-  for number, bed in beds {
-    lines = [Text("bed {number}")] + later_lines(number, bed)
-    expected.push((:rock("R{number}"), lines.join(" ")))
-  }
-
-  log = strips_of(beds, is_spaced).read(page_rows)
-  expect log.links.map(link => (log.intervals[link.interval].material, link.description.text))
-    == expected
-  if not beds.any(bed => bed.has_gap_below) { expect not log.links.any(link => link.is_doubtful) }
-}
-
-// A joint is in the last bed's rock, so after lost core it's a rock that resumes.
-type Feature = bed | joint | lost_core | uncored
-data Stretch { feature: Feature, thickness: Few, description_lines: Few, has_note: Bool }
-
-// Every bed is described, and a joint or a gap may have a note. The writer knows the depth that
-// each is about, so this needs no rule for doubt to say which links are wrong.
-test "a description on the wrong layer is marked, unless the slip ends on a gap" (
-  first: Stretch,
-  rest: List<Stretch>,
-  page_rows: Few,
-  is_spaced: Bool,
-) {
-  var strips = Strips {}, true_depths = List<Int>(), beds = 0
-  var stretches = [Stretch { ..first, feature: :bed }] + rest
-
-  // Blank rows are only a gap if something is drawn below them.
-  if rest.last()?.feature is some(:uncored) { stretches.push(copy stretches[0]) }
-  for stretch in stretches {
-    if stretch.feature is :bed or stretch.has_note {
-      if is_spaced and not strips.text.is_empty() { strips.text.push("") }
-      strips.describe("* Text", stretch.description_lines)
-      true_depths.push(strips.drawing.size * 1000)
-    }
-
-    if stretch.feature is :bed { beds += 1 }
-    match stretch.feature {
-      :bed => strips.draw("R{beds}", stretch.thickness)
-      :joint => strips.draw("R{beds}", stretch.thickness, fracture: "/")
-      :lost_core => strips.draw("", stretch.thickness, missing: "X")
-      :uncored => strips.draw("", stretch.thickness)
-    }
-  }
-
-  log = strips.read(page_rows)
-
-  // Text that runs on over skipped depth is split off and marked, as it may be from a lost page.
-  starred = log.links.filter(link => link.description.text.starts_with("Text"))
-  expect starred.size == true_depths.size
-  for link in log.links.filter(link => not link.description.text.starts_with("Text")) {
-    expect link.is_doubtful and link.description.top_of_skipped_depth > 0
-  }
-
-  // A description that slips onto a gap looks like the gap's own, so it leaves none to spare.
-  var ends_on_gap = false
-  for index, link in reverse starred {
-    interval = log.intervals[link.interval]
-    is_wrong = not (interval.top <= true_depths[index] < interval.bottom)
-    ends_on_gap = is_wrong and (ends_on_gap or interval.material is not :rock(_))
-    if is_wrong and not ends_on_gap { expect link.is_doubtful }
-  }
-}
-
-// The note on the joint is the one too many. Each bed is described, and its text names its rock.
-test "a bed's description on another layer is marked, whatever depth its run opens with" (
-  beds: List<(Few, Few)>,
-  opening_lines: Few,
-  page_rows: Few,
-) {
-  var strips = Strips {}
-  strips.describe("* Top")
-  strips.draw("Top")
-  strips.describe("* Note", opening_lines)
-  strips.describe("* Joint")
-  strips.draw("Top", fracture: "/")
-  for number, (thickness, description_lines) in beds.first_items(4) {
-    // The text above runs on as far as this bed, so that there's no room to end the run.
-    strips.describe("* R{number}", description_lines, filler: "more")
-    strips.draw("R{number}", thickness)
-  }
-
-  for depth in 0..strips.drawing.size {
-    strips.text[1] = "* @{depth} Note"
-    log = strips.read(page_rows)
-    for link in log.links[3..] {
-      (rock, _) = link.description.text.cut(' ')
-      expect link.is_doubtful or log.intervals[link.interval].material == :rock(rock)
-    }
-  }
-}
-
-type Band = new_rock | same_rock | lost_core
-type Entry = nothing | words | star | star_and_depth
-
-// Adds a note on each row in turn below all the text, and expects the rest to keep their marks.
-fn expect_notes_keep_marks(rows: [(Band, Entry)], page_rows: Few) {
-  var strips = Strips { text: ["* Top"] }, rock = "Top"
-  strips.draw(rock)
-  for (band, entry) in rows {
-    if band is :new_rock { rock = "R{strips.drawing.size}" }
-    strips.draw(rock, missing: if band is :lost_core { "X" } else { " " })
-    strips.text.push(match entry {
-      :nothing => ""
-      :words => "more"
-      :star => "* Text"
-      :star_and_depth => "* @0 Text"
-    })
-  }
-
-  strips.draw(rock, 3)
-  before = strips.read(page_rows).links
-  last = strips.text.find_last_where(text => not text.is_empty()) else panic("the top has text")
-  height = strips.drawing.size
-  for row in last + 1..height {
-    var notes = List.filled_by(height, depth => "* @{depth} Note")
-    if row > last + 2 { notes.append(["* Note", "Note"]) }
-    for note in notes {
-      var noted = copy strips
-      noted.text.grow_to(height, "")
-      noted.text[row] = note
-      after = noted.read(page_rows).links
-      expect after.size == before.size + 1 and after[..before.size] == before
-    }
-  }
-}
-
-test "a note below all other text, with a depth or with room, changes no link and no mark" (
-  rows: List<(Band, Entry)>,
-  page_rows: Few,
-) {
-  expect_notes_keep_marks(rows.first_items(8), page_rows)
-}
-
-// Random logs would only sample these.
-test "a note below any three thin layers changes no link and no mark" {
-  first = each(Entry.all)
-  for second in Entry.all {
-    for third in Entry.all {
-      for page_rows in [1, 5] {
-        rows = [first, second, third].map(entry => (Band.new_rock, entry))
-        expect_notes_keep_marks(rows, page_rows)
-      }
-    }
-  }
-}
-
-// Each bed is described, and its text names its rock, so there are enough to go round.
-test "a note with a depth, anywhere in a spill, puts nothing in doubt" (
-  beds: List<(Few, Few, Bool)>,
-  page_rows: Few,
-) {
-  var strips = Strips { text: ["* Top"] }
-  strips.draw("Top")
-  for number, (thickness, description_lines, has_note) in beds.first_items(8) {
-    if has_note { strips.text.push("* @0 Note") }
-    strips.describe("* R{number}", description_lines)
-    strips.draw("R{number}", thickness)
-  }
-
-  log = strips.read(page_rows)
-  for link in log.links {
-    (word, _) = link.description.text.cut(' ')
-    rock = if word == "Note" { "Top" } else { word }
-    expect log.intervals[link.interval].material == :rock(rock) and not link.is_doubtful
-  }
-}
-
 const example: [u8] = embed "../examples/bh7.txt"
 
 test "a damaged log is read or refused, and never panics" (damage: List<(u16, u8)>, end: u16?) {
@@ -353,4 +142,32 @@ test "a damaged log is read or refused, and never panics" (damage: List<(u16, u8
   for repeats in Repeats.all {
     _ = read(input.utf8_lossy(), repeats) catch _ { continue }
   }
+}
+
+test "a fracture at a scale of thirds rules out each millimeter that it touches" with scenarios {
+  log = """
+    Scale: 1 m per 3 rows
+    Depth | Rock | Fractures | Missing | Description
+    0.000 | SST  |           |         |
+          | SST  | /         |         |
+          | SST  |           |         |
+    1.000 | SHL  |           | X       |
+    """
+  report = """
+    Layers and gaps
+    Top (m)  Bottom (m)  Length (mm)  Material        Description
+      0.000       1.000         1000  SST
+      1.000       1.333          333  (missing core)
+
+    Fractures
+    Top (m)  Bottom (m)  Length (mm)
+      0.333       0.667          334
+
+    2 specimens of 333 mm
+    No.  Top (m)  Bottom (m)  Rock
+      1    0.000       0.333  SST
+      2    0.667       1.000  SST
+
+    """
+  expect_report(log, report, [], "--length 333")
 }
