@@ -46,8 +46,6 @@ as exact, even if they were rounded, as README.md describes.
   like a name in the key is that rock.
 
 **Descriptions**
-- A description counts as pushed down if there's at most one empty row between it and the one above.
-  Rows with nothing drawn or written at a page's top or foot aren't counted.
 - A description that starts above or below a page's drawn rows counts as beside the last drawn row
   above it, for its link and for the exception to the rule for spare descriptions. Unless it was
   pushed there, nothing places it, so it's marked.
@@ -60,8 +58,7 @@ as exact, even if they were rounded, as README.md describes.
   an `@` depth. Without one, it's marked and listed with the layer that it starts beside. If that text
   is pushed down, it doesn't begin a new run, and isn't counted in telling whether there are too few
   descriptions, as it may be just the end of one.
-- A log is refused if a description begins with an `@` that isn't a depth in the log. A doubt doesn't
-  change the exit code.
+- A log is refused if a description begins with an `@` that isn't a depth in the log.
 
 **Characters**
 - The characters that can't be seen are Unicode's spaces, controls and default ignorables, U+2800,
