@@ -83,17 +83,20 @@ fn stack_pages(edit document: Document, repeats: Repeats) -> (Core, List<Placeme
     // The core so far is a true reading of the pages so far.
     invariant is_reading(core.rows, document.pages[..number], document.key)
 
-    // Only repeats have been skipped, and `last_drawn` is the foot of the last page that draws.
+    // The pages still to come are as they were printed.
     invariant every later in number..parsed.pages.size {
       document.pages[later] == parsed.pages[later]
     }
 
+    // In those above, only repeats have been skipped.
     invariant skips_only_repeats(
       document.pages,
       parsed.pages,
       parsed.key,
       repeats is :skip_for_cutting,
     )
+
+    // `last_drawn` is the foot of the last page that draws.
     invariant if last_drawn is some(above) {
       repeats is not :refuse
         and is_last_drawing(document.pages, above.page_number, number)
